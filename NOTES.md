@@ -1,0 +1,16 @@
+# Notes
+
+## Open questions
+The spec gives no measurements. These are guesses, and nobody has tried them with children or scissors.
+
+- **How narrow is too narrow?** A shard is a sliver if a 14 mm circle doesn't fit in it, if it has a neck under 6 mm wide, or if it has a point sharper than 30°.
+- **How close is close enough to be confused?** A crack runs from one junction, or the rim, to the next. Two cracks match if one can be turned and laid on the other so that they're never more than 1.5 mm apart. Mirror images don't count, since the paper is printed on one side. Nor does a short crack that fits part of a long one.
+
+## Rules that must always hold
+1. The printed shards and the one withheld cover every plate exactly once, with no gap and no overlap.
+2. Exactly one shard is missing, and only rebuilding the plates, or the key, tells which.
+3. Every shard can be cut out with scissors: none is a sliver.
+4. No two cracks in a puzzle match closely enough to be confused.
+5. On a sheet, no shard touches another or runs into the margin.
+6. The key tells the truth: a number there marks the same shard, with the same decoration, as on the sheets.
+7. A folder never holds pages of two different puzzles.
