@@ -1,0 +1,106 @@
+// Points, edges and outlines. Points lie on a fine grid, so that two shards share a crack exactly,
+// and whether two edges touch has an exact answer. Lengths are floats, in millimeters.
+import vectors { vec2 }
+
+const steps_per_mm = 100.0
+
+// A place or a direction, in millimeters. As in SVG, y runs down the page.
+pub type Vector = vectors.Vec2<F64>
+
+// A kilometer each way, which keeps the products of coordinates inside an Int.
+pub type Coordinate = Int where -100_000_000 <= it <= 100_000_000
+pub data Point { x: Coordinate, y: Coordinate }
+
+// A path is a list of edges, each starting where the last one ended. An outline is a path that ends
+// where it began.
+pub data Edge { from: Point, to: Point }
+
+pub fn Point.nearest(place: Vector) -> Point { Point { x: on_grid(place.x), y: on_grid(place.y) } }
+
+fn on_grid(mm: F64) -> Coordinate {
+  steps = (mm * steps_per_mm).round().to_int() else panic("a coordinate isn't a number")
+  Coordinate.of(steps) else panic("a point is far off the plate")
+}
+
+pub fn Point.mm(self) -> Vector { vec2(F64(@x) / steps_per_mm, F64(@y) / steps_per_mm) }
+
+// The unit vector at an angle in radians, clockwise on the page from the x axis.
+pub fn direction(angle: F64) -> Vector { vec2(angle.cos(), angle.sin()) }
+
+pub fn Edge.flipped(self) -> Edge { Edge { from: @to, to: @from } }
+pub fn Edge.span(self) -> Vector { @to.mm() - @from.mm() }
+pub fn Edge.length(self) -> F64 { @span().length() }
+
+pub fn Edge.nearest_to(self, place: Vector) -> Vector {
+  start = @from.mm()
+  if @from == @to { return start }
+  span = @span()
+  start + span * ((place - start).dot(span) / span.length_squared()).clamp(0.0, 1.0)
+}
+
+pub fn path_through(points: [Point]) -> List<Edge> {
+  var path = List<Edge>()
+  for i in 1..points.size { path.push(Edge { from: points[i - 1], to: points[i] }) }
+  path
+}
+
+pub fn outline_through(points: [Point]) -> List<Edge> {
+  List.filled_by(points.size, i => Edge { from: points[i], to: points[(i + 1) % points.size] })
+}
+
+pub fn length(path: [Edge]) -> F64 { path.sum(edge => edge.length()) }
+
+pub fn distance_to(path: [Edge], place: Vector) -> F64 {
+  var least = F64.infinity()
+  for edge in path {
+    least = min(least, (edge.nearest_to(place) - place).length_squared())
+  }
+
+  least.sqrt()
+}
+
+// In square millimeters. It's positive if the outline runs clockwise on the page.
+pub fn area(outline: [Edge]) -> F64 {
+  outline.sum(edge => edge.from.mm().cross(edge.to.mm())) / 2.0
+}
+
+// Positive if the point is to the right of someone walking along the edge, and 0 if it's in line.
+fn side(edge: Edge, point: Point) -> Int {
+  (edge.to.x - edge.from.x) * (point.y - edge.from.y)
+    - (edge.to.y - edge.from.y) * (point.x - edge.from.x)
+}
+
+fn passes_down_on_right(edge: Edge, point: Point) -> Bool {
+  edge.from.y <= point.y < edge.to.y and side(edge, point) > 0
+}
+
+pub fn contains(outline: [Edge], point: Point) -> Bool {
+  outline.count(edge => passes_down_on_right(edge, point))
+    != outline.count(edge => passes_down_on_right(edge.flipped(), point))
+}
+
+fn ranges_meet(a: Int, b: Int, c: Int, d: Int) -> Bool {
+  min(a, b) <= max(c, d) and min(c, d) <= max(a, b)
+}
+
+fn touch(a: Edge, b: Edge) -> Bool {
+  ranges_meet(a.from.x, a.to.x, b.from.x, b.to.x)
+    and ranges_meet(a.from.y, a.to.y, b.from.y, b.to.y)
+    and side(a, b.from).sign() * side(a, b.to).sign() <= 0
+    and side(b, a.from).sign() * side(b, a.to).sign() <= 0
+}
+
+// Whether the outline is the edge of one piece of paper: it's closed, it runs clockwise, and it
+// never touches itself.
+pub fn is_one_piece(outline: [Edge]) -> Bool {
+  if outline.size < 3 { return false }
+  for i, edge in outline {
+    if edge.to != outline[(i + 1) % outline.size].from { return false }
+    for j in 0..i - 1 {
+      are_consecutive = j == 0 and i == outline.size - 1
+      if not are_consecutive and touch(edge, outline[j]) { return false }
+    }
+  }
+
+  area(outline) > 0.0
+}

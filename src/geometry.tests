@@ -1,0 +1,29 @@
+import ./shapes { at, box, path, polygon }
+
+test "lengths and areas are in millimeters" {
+  expect length(box(30, 20)) == 100.0
+  expect area(box(30, 20)) == 600.0
+  expect distance_to(box(30, 20), vec2(10.0, 4.0)) == 4.0
+  expect distance_to(box(30, 20), vec2(33.0, 24.0)) == 5.0
+}
+
+test "a notch is outside its outline, even level with a corner" {
+  notched = polygon([(0, 0), (10, 10), (20, 0), (20, 20), (0, 20)])
+  expect contains(notched, at(5, 10)) and contains(notched, at(10, 15))
+  expect not contains(notched, at(10, 5)) and not contains(notched, at(-5, 10))
+}
+
+test "one piece may be concave, or have corners in a line" {
+  expect is_one_piece(polygon([(0, 0), (10, 10), (20, 0), (20, 20), (0, 20)]))
+  expect is_one_piece(polygon([(0, 0), (5, 0), (10, 0), (15, 0), (15, 10)]))
+}
+
+test "an open, backward, flat, crossed, pinched or doubled outline isn't one piece" {
+  expect not is_one_piece([])
+  expect not is_one_piece(path([(0, 0), (10, 0), (10, 10), (0, 10)]))
+  expect not is_one_piece(polygon([(0, 0), (0, 10), (10, 10)]))
+  expect not is_one_piece(polygon([(0, 0), (10, 0), (20, 0)]))
+  expect not is_one_piece(polygon([(0, 0), (30, 0), (10, 20), (20, 20)]))
+  expect not is_one_piece(polygon([(0, 0), (20, 0), (20, 20), (10, 0), (0, 20)]))
+  expect not is_one_piece(polygon([(0, 0), (20, 0), (10, 0), (10, 10)]))
+}
