@@ -15,6 +15,17 @@ pub data Point { x: Coordinate, y: Coordinate }
 // where it began.
 pub data Edge { from: Point, to: Point }
 
+// How many times an outline goes around a point, counted where it crosses the level line to the
+// point's right. For one piece of paper, that's 1 inside it and 0 outside.
+pub spec fn winding(path: [Edge], point: Point) -> Int {
+  path.sum(edge => crossing(edge.from, edge.to, point) - crossing(edge.to, edge.from, point))
+}
+
+spec fn crossing(top: Point, bottom: Point, point: Point) -> Int {
+  is_on_right = (bottom.x - top.x) * (point.y - top.y) > (bottom.y - top.y) * (point.x - top.x)
+  if top.y <= point.y < bottom.y and is_on_right { 1 } else { 0 }
+}
+
 pub fn Point.nearest(place: Vector) -> Point { Point { x: on_grid(place.x), y: on_grid(place.y) } }
 
 fn on_grid(mm: F64) -> Coordinate {
@@ -46,6 +57,40 @@ pub fn path_through(points: [Point]) -> List<Edge> {
 
 pub fn outline_through(points: [Point]) -> List<Edge> {
   List.filled_by(points.size, i => Edge { from: points[i], to: points[(i + 1) % points.size] })
+}
+
+pub fn backward(path: [Edge]) -> List<Edge> {
+  claim every point: Point { winding(result, point) == -winding(path, point) }
+
+  var reversed = List<Edge>()
+  for at, edge in reverse path {
+    invariant every point: Point { winding(reversed, point) == -winding(path[at..], point) }
+
+    reversed.push(edge.flipped())
+  }
+
+  reversed
+}
+
+// The same outline, starting from another of its edges.
+pub fn starting_at(outline: [Edge], first: Size) -> List<Edge> {
+  require first < outline.size
+  claim every point: Point { winding(result, point) == winding(outline, point) }
+
+  outline[first..] + outline[..first]
+}
+
+// The path that's left when a stretch is taken out of an outline, or none if it isn't there.
+pub fn without(outline: [Edge], stretch: [Edge]) -> List<Edge>? {
+  claim if result is some(rest) {
+    every point: Point {
+      winding(rest, point) == winding(outline, point) - winding(stretch, point)
+    }
+  }
+
+  turned = starting_at(outline, try outline.find(try stretch.first()))
+  if stretch.size > turned.size or turned[..stretch.size] != stretch { return none }
+  copy turned[stretch.size..]
 }
 
 pub fn length(path: [Edge]) -> F64 { path.sum(edge => edge.length()) }
