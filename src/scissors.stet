@@ -1,0 +1,79 @@
+// What a child can cut out and pick up. Lengths are in millimeters.
+import vectors { vec2 }
+import ./geometry { Edge, Point, Vector }
+
+const min_width = 14.0
+const min_neck = 6.0
+const min_point_degrees = 30.0
+
+// Near the tip of any point, its two sides are closer than `min_neck`. They only count as a neck if
+// they're this far apart along the outline, which is past that stretch of the sharpest point.
+const neck_detour = 24.0
+
+pub data Circle { center: Vector, radius: F64 }
+
+pub fn is_sliver(outline: [Edge]) -> Bool {
+  has_sharp_point(outline) or roomiest_spot(outline).radius * 2.0 < min_width or has_neck(outline)
+}
+
+// A notch counts too, since scissors can't turn in it.
+fn has_sharp_point(outline: [Edge]) -> Bool {
+  for i, edge in outline {
+    back = -edge.span()
+    ahead = outline[(i + 1) % outline.size].span()
+    if back.cross(ahead).abs().atan2(back.dot(ahead)).to_degrees() < min_point_degrees {
+      return true
+    }
+  }
+
+  false
+}
+
+// A narrow inlet counts too.
+fn has_neck(outline: [Edge]) -> Bool {
+  perimeter = geometry.length(outline)
+  var starts: List<F64> = [0.0]
+  for i, edge in outline { starts.push(starts[i] + edge.length()) }
+
+  for i, corner_edge in outline {
+    corner = corner_edge.from.mm()
+    for j, edge in outline {
+      nearest = edge.nearest_to(corner)
+      if (nearest - corner).length_squared() >= min_neck * min_neck { continue }
+      one_way = (starts[j] + (nearest - edge.from.mm()).length() - starts[i]).abs()
+      if min(one_way, perimeter - one_way) > neck_detour { return true }
+    }
+  }
+
+  false
+}
+
+// A large circle inside the outline. The search may miss the largest, which errs toward calling a
+// shard a sliver.
+pub fn roomiest_spot(outline: [Edge]) -> Circle {
+  require outline.size > 0
+
+  var low = outline[0].from.mm(), high = low
+  for edge in outline {
+    low = low.min(edge.from.mm())
+    high = high.max(edge.from.mm())
+  }
+
+  // Each round tries a grid around the best spot so far, and the next one's is finer.
+  var best = Circle { center: low.mix(high, 0.5), radius: 0.0 }, step = (high - low) / 7.0
+  for reach in [3, 1, 1, 1, 1] {
+    around = best.center
+    for row in -reach..=reach {
+      for column in -reach..=reach {
+        center = around + step * vec2(F64(column), F64(row))
+        if not geometry.contains(outline, Point.nearest(center)) { continue }
+        radius = geometry.distance_to(outline, center)
+        if radius > best.radius { best = Circle { center, radius } }
+      }
+    }
+
+    step = step / 2.0
+  }
+
+  best
+}

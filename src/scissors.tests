@@ -1,0 +1,42 @@
+import ./shapes { box, polygon }
+
+test "a strip is a sliver below 14 mm, however long it is" {
+  length = each(20, 160)
+  expect is_sliver(box(length, 13))
+  expect not is_sliver(box(length, 14))
+}
+
+test "a point is too sharp below 30 degrees" {
+  expect is_sliver(polygon([(0, 0), (100, 0), (100, 57)]))
+  expect not is_sliver(polygon([(0, 0), (100, 0), (100, 58)]))
+}
+
+fn hourglass(waist: Int) -> List<Edge> {
+  polygon([(0, 0), (60, 0), (30 + waist, 40), (60, 80), (0, 80), (30, 40)])
+}
+
+test "two roomy halves make a sliver if their neck is under 6 mm" {
+  expect is_sliver(hourglass(5))
+  expect not is_sliver(hourglass(7))
+}
+
+test "a thin tail or a thin inlet spoils a roomy shard" {
+  expect is_sliver(polygon([(0, 0), (70, 0), (70, 4), (40, 4), (40, 40), (0, 40)]))
+  expect is_sliver(polygon([
+    (0, 0),
+    (30, 0),
+    (30, 20),
+    (33, 20),
+    (33, 0),
+    (60, 0),
+    (60, 60),
+    (0, 60),
+  ]))
+}
+
+test "the roomiest spot of a hollow shape is on the paper, not in the hollow" {
+  hook = polygon([(0, 0), (90, 0), (90, 20), (20, 20), (20, 70), (90, 70), (90, 90), (0, 90)])
+  spot = roomiest_spot(hook)
+  expect geometry.contains(hook, Point.nearest(spot.center))
+  expect 10.0 <= spot.radius <= 11.8
+}
