@@ -21,6 +21,8 @@ pub type Plate { pub readonly rim: List<Edge>, pub readonly shards: List<List<Ed
 // the outline of `shard`, and runs the other way in that of `neighbor`.
 pub data Crack { path: List<Edge>, shard: Size, neighbor: Size }
 
+pub fn Crack.ends(self) -> Edge { Edge { from: @path[0].from, to: @path[@path.size - 1].to } }
+
 pub fn Plate.round() -> Plate {
   corners = List.filled_by(rim_corners, i => {
     Point.nearest(geometry.direction(tau * F64(i) / F64(rim_corners)) * radius)
