@@ -83,15 +83,17 @@ fn angle_inside(outline: [Edge], corner: Size) -> F64 {
   pi - before.cross(after).atan2(before.dot(after))
 }
 
-// A path between two points that wanders and zigzags, but never turns back.
-pub fn jagged(edit rng: Rng, ends: Edge) -> List<Edge> {
-  strokes = max(3, (ends.length() / stroke_length).round().to_int() else panic("ends are finite"))
+// A path between two points that wanders and zigzags, but never turns back. As `boldness`
+// goes from 0 to 1, it turns more often and more steeply.
+pub fn jagged(edit rng: Rng, ends: Edge, boldness: F64 = 0.0) -> List<Edge> {
+  stroke = stroke_length * (1.0 - 0.4 * boldness)
+  strokes = max(3, (ends.length() / stroke).round().to_int() else panic("ends are finite"))
 
   // Walk along x, with a slope that drifts slowly and jumps at each stroke.
   var walk = List<Vector>(), reached = Vector { x: 0.0, y: 0.0 }, drift = 0.0
   for _ in 0..strokes {
     drift = 0.8 * drift + 0.5 * (rng.float() - 0.5)
-    slope = drift + 1.1 * (rng.float() - 0.5)
+    slope = drift + (1.1 + 2.2 * boldness) * (rng.float() - 0.5)
     reached += Vector { x: 1.0, y: slope } * (0.6 + 0.8 * rng.float())
     walk.push(reached)
   }
