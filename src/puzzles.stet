@@ -1,0 +1,112 @@
+// A whole puzzle: several broken plates, their shards mixed, and one shard withheld.
+import random { Rng }
+import ./cracking
+import ./geometry { Edge }
+import ./matching
+import ./plates { Plate }
+import ./scissors
+
+// Each plate has a picture of its own, and there are eight.
+pub type PlateCount = Int where 2 <= it <= 8, "must be from 2 to 8"
+
+// Past 20, cracks get so short that they run out of shapes that can be told apart.
+pub type ShardCount = Int where 3 <= it <= 20, "must be from 3 to 20"
+
+const tries_per_plate = 200
+
+// Names one shard of one plate, by their positions.
+pub data Piece { plate: Size, shard: Size }
+
+// The printed pieces are in the order of their numbers.
+pub type Puzzle {
+  pub readonly plates: List<Plate>,
+  pub readonly printed: List<Piece>,
+  pub readonly withheld: Piece,
+}
+  claim is_shard_of(@plates, @withheld)
+  claim all_but_one(@plates, @printed, @withheld)
+  claim is_fair(@plates)
+
+// No way was found to break a plate without a sliver or two matching cracks.
+pub type NoRoom {}
+
+spec fn is_shard_of(all: [Plate], piece: Piece) -> Bool {
+  piece.plate < all.size and piece.shard < all[piece.plate].shards.size
+}
+
+// Every shard but the withheld one is printed once, and nothing else is.
+spec fn all_but_one(all: [Plate], printed: [Piece], withheld: Piece) -> Bool {
+  every piece: Piece {
+    printed.count(each => each == piece)
+      == if is_shard_of(all, piece) and piece != withheld { 1 } else { 0 }
+  }
+}
+
+fn is_fair(all: [Plate]) -> Bool {
+  all.all(plate => plate.shards.all(shard => not scissors.is_sliver(shard)))
+    and not matching.has_look_alikes(all)
+}
+
+// Each plate has `printed_each` printed shards, so counting them doesn't give the answer away. The
+// incomplete plate is broken into one more.
+pub fn make(edit rng: Rng, plate_count: PlateCount, printed_each: ShardCount) -> Puzzle {
+  incomplete = rng.below(plate_count)
+  withheld = Piece { plate: incomplete, shard: rng.below(printed_each + 1) }
+
+  var all = List<Plate>()
+  for at in 0..plate_count {
+    plate = next_plate(edit rng, printed_each + if at == incomplete { 1 } else { 0 }, all)
+    all.push(plate)
+  }
+
+  if not is_fair(all) { panic("a sliver or a pair of matching cracks got through") }
+  if withheld.shard >= all[incomplete].shards.size { panic("a plate has too few shards") }
+  printed = mix(edit rng, all, withheld)
+  Puzzle { plates: all, printed, withheld }
+}
+
+fn next_plate(edit rng: Rng, shard_count: Size, earlier: [Plate]) -> Plate {
+  for _ in 0..tries_per_plate {
+    var plate = cracking.break_plate(edit rng, shard_count) else continue
+    if matching.make_distinct(edit rng, edit plate, earlier) { return plate }
+  }
+
+  fail NoRoom {}
+}
+
+fn mix(edit rng: Rng, all: [Plate], withheld: Piece) -> List<Piece> {
+  claim all_but_one(all, result, withheld)
+
+  var pieces = List<Piece>()
+  for plate in 0..all.size {
+    invariant all_but_one(all[..plate], pieces, withheld)
+
+    for shard in 0..all[plate].shards.size {
+      invariant every piece: Piece {
+        is_done = is_shard_of(all[..plate], piece) or (piece.plate == plate and piece.shard < shard)
+        pieces.count(each => each == piece) == if is_done and piece != withheld { 1 } else { 0 }
+      }
+
+      piece = Piece { plate, shard }
+      if piece != withheld { pieces.push(piece) }
+    }
+  }
+
+  rng.shuffle(edit pieces)
+  pieces
+}
+
+pub fn Puzzle.outline(self, piece: Piece) -> [Edge] { @plates[piece.plate].shards[piece.shard] }
+
+// Numbers follow the mixed order, and the withheld shard has the last, so that neither a number nor
+// a gap among them is a clue.
+pub fn Puzzle.number(self, piece: Piece) -> Int {
+  require piece.plate < @plates.size, piece.shard < @plates[piece.plate].shards.size
+  claim if piece == @withheld {
+    result == @printed.size + 1
+  } else {
+    1 <= result <= @printed.size and @printed[result - 1] == piece
+  }
+
+  (@printed.find(piece) else @printed.size) + 1
+}
