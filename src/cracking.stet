@@ -53,12 +53,14 @@ fn first_crack(edit rng: Rng, rim: [Edge], impact: Point) -> List<Edge> {
     + jagged(edit rng, Edge { from: impact, to: rim[end].from })
 }
 
-// Proposes a crack across a shard. It starts at the impact while there's room there, and otherwise
-// where an earlier crack bends.
+// Proposes a crack across a shard. It starts where an earlier crack bends, or more often at the
+// impact while there's room there. Always starting there would be a dead end if a junction lay
+// just beside it.
 fn branch(edit rng: Rng, outline: [Edge], impact: Point) -> List<Edge>? {
   bends = List.filled_by(4, _ => rng.below(outline.size))
   var corner = try bends.max_by(at => angle_inside(outline, at))
-  if outline.find_where(edge => edge.from == impact) is some(at)
+  if rng.chance(0.8)
+      and outline.find_where(edge => edge.from == impact) is some(at)
       and angle_inside(outline, at) > (90.0 + 60.0 * rng.float()).to_radians() {
     corner = at
   }

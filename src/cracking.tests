@@ -21,6 +21,12 @@ test "a plate breaks into the shards asked for, along cracks that branch" (
   expect meeting.any((point, cracks) => cracks >= 3 and point.mm().length() < 84.0)
 }
 
+// Seed 249 once got stuck, trying again and again from an impact that was beside a junction.
+test "a plate doesn't get stuck while it has room" {
+  var rng = random.new(each(240..260))
+  for _ in 0..2 { expect break_plate(edit rng, 9) is not none }
+}
+
 test "a jagged path joins its ends in strokes that always advance" (seed: u32, x: i8, y: i8) {
   ends = Edge { from: shapes.at(150, 0), to: shapes.at(x, y) }
   var rng = random.new(seed)
