@@ -1,0 +1,137 @@
+// Turns shards and packs them onto sheets. Each one slides up the sheet until it meets those that
+// are already there. Lengths are in millimeters, and a sheet is divided into columns 1 mm wide.
+import random { Rng }
+import vectors { vec2 }
+import ./geometry { Edge, Vector }
+
+// The blank paper around each shard. Two shards are about twice this far apart.
+const padding = 2.0
+
+// No shard is printed so near upright that it shows how it sits in its plate.
+const min_turn_degrees = 20
+
+const turns_tried = 32
+
+// The part of a sheet that shards may use.
+pub data Room { width: Size, height: Size }
+
+// A shard is turned clockwise about its plate's center, and that center is then put at `center`,
+// which is measured from the room's top left corner.
+pub data Placement { sheet: Size, degrees: Int, center: Vector }
+
+pub fn Placement.apply(self, place: Vector) -> Vector { turned(place, @degrees) + @center }
+
+fn turned(place: Vector, degrees: Int) -> Vector {
+  place.rotate(geometry.direction(F64(degrees).to_radians()))
+}
+
+// The rows that a turned and padded shard takes up in each column, when its plate's center is at
+// `center`.
+type Footprint { degrees: Int, center: Vector, columns: List<Span> }
+type Span { top: Int, bottom: Int }
+
+// A place for a footprint. A lower cost is better.
+type Spot { left: Size, down: Int, cost: Int }
+
+// Returns a placement for each shard, in order. Each has to fit on an empty sheet, however it's
+// turned.
+pub fn pack(edit rng: Rng, shards: [List<Edge>], room: Room) -> List<Placement> {
+  claim result.size == shards.size
+
+  // For each sheet, how far down each column is taken.
+  var sheets = List<List<Int>>(), placements = List<(Size, Placement)>()
+
+  // The largest go first, which leaves small ones to fill the gaps.
+  for at in List.filled_by(shards.size, at => at).sorted_by(at => -geometry.area(shards[at])) {
+    footprints = List.filled_by(turns_tried, _ => {
+      footprint(shards[at], rng.between(min_turn_degrees, 360 - min_turn_degrees))
+    })
+
+    placements.push((at, place(edit sheets, footprints, room)))
+  }
+
+  placements.sorted_by(((at, _)) => at).map(((_, placement)) => placement)
+}
+
+// Puts one of a shard's footprints on the first sheet that has room.
+fn place(edit sheets: List<List<Int>>, footprints: [Footprint], room: Room) -> Placement {
+  for sheet in 0..=sheets.size {
+    if sheet == sheets.size { sheets.push(List.filled(room.width, 0)) }
+    (chosen, spot) = best_spot(sheets[sheet], footprints, room) else continue
+
+    shape = footprints[chosen]
+    for column, span in shape.columns {
+      sheets[sheet][spot.left + column] = spot.down + span.bottom
+    }
+
+    center = shape.center + vec2(F64(spot.left), F64(spot.down))
+    return Placement { sheet, degrees: shape.degrees, center }
+  }
+
+  panic("a shard is larger than a sheet")
+}
+
+fn best_spot(taken: [Int], footprints: [Footprint], room: Room) -> (Size, Spot)? {
+  var best: (Size, Spot)? = none
+  for at, shape in footprints {
+    for left in 0..=room.width - shape.columns.size {
+      spot = slide(taken, shape.columns, left, room) else continue
+      if best is not some((_, rival)) or spot.cost < rival.cost { best = (at, spot) }
+    }
+  }
+
+  best
+}
+
+// Where a footprint stops in these columns, or none if it would hang off the bottom. A spot costs
+// more the lower it is, and the more paper it traps above it.
+fn slide(taken: [Int], columns: [Span], left: Size, room: Room) -> Spot? {
+  claim if result is some(spot) {
+    spot.left == left and every at, span in columns {
+      taken[left + at] <= spot.down + span.top and spot.down + span.bottom <= room.height
+    }
+  }
+
+  var down = 0
+  for at, span in columns { down = max(down, taken[left + at] - span.top) }
+
+  var lowest = 0, trapped = 0
+  for at, span in columns {
+    lowest = max(lowest, down + span.bottom)
+    trapped += down + span.top - taken[left + at]
+  }
+
+  if lowest > room.height { return none }
+  Spot { left, down, cost: 20 * lowest + trapped }
+}
+
+fn footprint(shard: [Edge], degrees: Int) -> Footprint {
+  // Places around the outline, at most half a millimeter apart.
+  var places = List<Vector>()
+  for edge in shard {
+    (from, to) = (turned(edge.from.mm(), degrees), turned(edge.to.mm(), degrees))
+    steps = cell(edge.length() * 2.0) + 1
+    for step in 0..steps { places.push(from.mix(to, F64(step) / F64(steps))) }
+  }
+
+  var low = places[0]
+  for place in places { low = low.min(place) }
+  center = vec2(padding, padding) - low
+
+  var columns = List<Span>()
+  for place in places {
+    // This is the top left corner of the square of padding around the place.
+    corner = place - low
+    last = cell(corner.x + 2.0 * padding)
+    while columns.size <= last { columns.push(Span { top: Int.max_value(), bottom: 0 }) }
+    for edit span in columns[cell(corner.x)..=last] {
+      span.top = min(span.top, cell(corner.y))
+      span.bottom = max(span.bottom, cell(corner.y + 2.0 * padding) + 1)
+    }
+  }
+
+  Footprint { degrees, center, columns }
+}
+
+// The row or column that a distance falls in.
+fn cell(mm: F64) -> Int { mm.floor().to_int() else panic("a shard's size is finite") }
