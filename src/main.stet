@@ -39,7 +39,7 @@ fn make_pages(options: Options, seed: Int) -> List<Page> {
     footer: "Sort the Broken Plates · Print at actual size · Made with {options.recipe(seed)}",
   }
 
-  edition.sheets(edit rng)
+  edition.sheets(edit rng) + [edition.mat()] + edition.key()
 }
 
 fn save(folder: Path, all: [Page]) {

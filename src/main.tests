@@ -10,7 +10,8 @@ const small: Str = "--plates 2 --shards 4"
 test "it saves a puzzle, and lists the pages" with scenarios {
   with_tool(() => {
     expect run_command("out {small} --seed 1") == CommandResult {
-      stdout: "Made with --seed 1 --plates 2 --shards 4 --paper a4\nsheet-1.svg\nsheet-2.svg\n",
+      stdout: "Made with --seed 1 --plates 2 --shards 4 --paper a4\n"
+        + "sheet-1.svg\nsheet-2.svg\nmat.svg\nkey-1.svg\nkey-2.svg\n",
     }
 
     expect read_file("out/sheet-1.svg") is some(svg) and svg.contains("width='210mm'")

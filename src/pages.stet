@@ -4,6 +4,7 @@ import random { Rng }
 import ./geometry { Edge, Vector }
 import ./packing { Placement, Room }
 import ./paintings { Painting }
+import ./plates
 import ./puzzles { Piece, Puzzle }
 import ./scissors
 
@@ -22,6 +23,7 @@ const margin = 10.0
 const header_height = 14.0
 const footer_height = 5.0
 const ink: Str = "#1c1c1c"
+const red: Str = "#e00000"
 
 fn whole_mm(mm: F64) -> Int { mm.floor().to_int() else panic("paper has a size") }
 
@@ -29,6 +31,14 @@ fn Paper.room(self) -> Room {
   Room {
     width: whole_mm(@width - 2.0 * margin),
     height: whole_mm(@height - 2.0 * margin - header_height - footer_height),
+  }
+}
+
+// Without this, a browser adds margins of its own, and the page no longer prints at actual size.
+fn Paper.print_style(self) -> Html {
+  match self {
+    :a4 => "<style>@page \{ size: A4; margin: 0 }</style>"
+    :letter => "<style>@page \{ size: letter; margin: 0 }</style>"
   }
 }
 
@@ -77,9 +87,80 @@ fn Edition.loose_shard(self, piece: Piece, placement: Placement) -> Html {
     <g clip-path='url(#shard-{number})'><use href='#plate-{piece.plate}'/></g>
     <polygon points='{points(outline)}' fill='none' stroke='{ink}' stroke-width='0.4'/>
     </g>
-    {tag(number, placement.apply(scissors.roomiest_spot(outline).center), ink)}
+    {tag(number, placement.apply(scissors.roomiest_spot(outline).center), ink, "white", 1.0)}
     </g>
     """
+}
+
+// One page for each plate, which shows it assembled.
+pub fn Edition.key(self) -> List<Page> {
+  withheld = @puzzle.withheld
+  answer =
+    "The {@paintings[withheld.plate].name()} plate is missing shard {@puzzle.number(withheld)}"
+
+  List.filled_by(@puzzle.plates.size, plate => {
+    body: Html = """
+      <defs>{@whole_plate(plate)}</defs>
+      <g transform='translate({@paper.width / 2.0} {@paper.height / 2.0})'>{@assembled(plate)}</g>
+      """
+    @page(
+      "key-{plate + 1}.svg",
+      "Key {plate + 1} of {@puzzle.plates.size}: the {@paintings[plate].name()} plate",
+      if plate == withheld.plate { "{answer}, outlined in red." } else { "Complete. {answer}." },
+      body,
+    )
+  })
+}
+
+fn Edition.assembled(self, plate: Size) -> Html {
+  var halos = List<Html>(), lines = List<Html>(), gap = List<Html>(), tags = List<Html>()
+  for shard, outline in @puzzle.plates[plate].shards {
+    piece = Piece { plate, shard }
+    is_withheld = piece == @puzzle.withheld
+    shape: Html = "<polygon points='{points(outline)}'/>"
+    halos.push(shape)
+    if is_withheld { gap.push(shape) } else { lines.push(shape) }
+    spot = scissors.roomiest_spot(outline).center
+    tags.push(tag(@puzzle.number(piece), spot, "white", if is_withheld { red } else { ink }, 1.4))
+  }
+
+  // White beside each crack keeps it clear of the busy decoration.
+  """
+    <use href='#plate-{plate}'/>
+    <g fill='none' stroke='white' stroke-width='2'>{halos}</g>
+    <g class='printed' fill='none' stroke='{ink}' stroke-width='0.7'>{lines}</g>
+    <g class='withheld' fill='white' fill-opacity='0.75' stroke='{red}' stroke-width='1.3'>{gap}</g>
+    {tags}
+    """
+}
+
+// The instructions, and a ring to rebuild a plate in.
+pub fn Edition.mat(self) -> Page {
+  steps = [
+    "1. Sort the shards by their colors and patterns. They come from {@puzzle.plates.size} plates.",
+    "2. Rebuild each plate in the ring. It helps to start with the rim.",
+    "3. One plate has a gap. Trace around it, and draw the missing shard.",
+  ]
+  var lines = List<Html>()
+  for at, step in steps {
+    lines.push("<text x='{margin}' y='{33 + 7 * at}'>{step}</text>")
+  }
+
+  body: Html = """
+    <g font-size='4.5'>
+    {lines}
+    <text x='{margin}' y='{@paper.height - 26.0}'>The incomplete plate is the one with</text>
+    </g>
+    <path d='M95 {@paper.height - 25.0}h95' stroke='{ink}' stroke-width='0.3'/>
+    <circle cx='{@paper.width / 2.0}' cy='{@paper.height / 2.0 + 8.0}' r='{plates.radius}'
+      fill='none' stroke='#888' stroke-width='0.5' stroke-dasharray='3 2'/>
+    """
+  @page(
+    "mat.svg",
+    "Sort the Broken Plates",
+    "Be a pottery restorer. Which plate is incomplete?",
+    body,
+  )
 }
 
 fn points(outline: [Edge]) -> Text {
@@ -87,10 +168,10 @@ fn points(outline: [Edge]) -> Text {
 }
 
 // The line under the number tells 6 from 9 once the shard is cut out.
-fn tag(number: Int, place: Vector, color: Str) -> Html {
+fn tag(number: Int, place: Vector, color: Str, ground: Str, scale: F64) -> Html {
   """
-    <g class='tag' transform='translate({place.x.round_to(2)} {place.y.round_to(2)})'>
-    <circle r='3.3' fill='white' stroke='{color}' stroke-width='0.25'/>
+    <g class='tag' transform='translate({place.x.round_to(2)} {place.y.round_to(2)}) scale({scale})'>
+    <circle r='3.3' fill='{ground}' stroke='{color}' stroke-width='0.25'/>
     <text y='0.9' font-size='3' text-anchor='middle' fill='{color}'>{number}</text>
     <path d='M-1.3 1.7H1.3' stroke='{color}' stroke-width='0.25'/>
     </g>
@@ -103,6 +184,7 @@ fn Edition.page(self, name: Str, title: Str, subtitle: Str, body: Html) -> Page 
     <svg xmlns='http://www.w3.org/2000/svg' width='{width}mm' height='{height}mm'
       viewBox='0 0 {width} {height}' font-family='sans-serif' stroke-linejoin='round'>
     <title>{title}</title>
+    {@paper.print_style()}
     <rect width='{width}' height='{height}' fill='white'/>
     <text x='{margin}' y='{margin + 5.0}' font-size='6' font-weight='bold'>{title}</text>
     <text x='{margin}' y='{margin + 11.0}' font-size='4'>{subtitle}</text>
