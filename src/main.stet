@@ -1,6 +1,7 @@
 import cli
 import io
 import random
+import ./folders
 import ./pages { Edition, Page, Paper }
 import ./paintings
 import ./puzzles { PlateCount, ShardCount }
@@ -13,6 +14,7 @@ data Options {
   one_glaze: Bool,         // paint every plate in the same colors, which is harder
   paper: Paper = :a4,      // the size of the pages
   seed: Int?,              // make this puzzle again, in place of a new one
+  replace: Bool,           // remove the pages of a puzzle that's already in FOLDER
 }
 
 Options is cli.Cli {
@@ -42,11 +44,6 @@ fn make_pages(options: Options, seed: Int) -> List<Page> {
   edition.sheets(edit rng) + [edition.mat()] + edition.key()
 }
 
-fn save(folder: Path, all: [Page]) {
-  io.make_folders(folder)
-  for page in all { io.save("{folder}/{page.name}", page.svg) }
-}
-
 fn main() -> u8 {
   options = cli.read<Options>("broken-plates") catch e { return cli.report(e) }
   seed = options.seed else Random.below(1_000_000)  // Six digits are easy to copy from a page.
@@ -54,7 +51,14 @@ fn main() -> u8 {
     return io.report(1, "broken-plates: the cracks wouldn't fit with --seed {seed}, so try another")
   }
 
-  save(options.folder.path(), all) catch e { return io.report(1, "broken-plates: {e}") }
+  folders.save(options.folder.path(), all, options.replace) catch e {
+    return match e {
+      folders.InUse(_) => {
+        io.report(1, "broken-plates: {options.folder} already has a puzzle (see --replace)")
+      }
+      io.Error(reason) => io.report(1, "broken-plates: {reason}")
+    }
+  }
 
   Console.print("Made with {options.recipe(seed)}")
   for page in all { Console.print(page.name) }

@@ -1,5 +1,5 @@
 // These tests run the real main on a simulated machine.
-import server/scenarios { CommandResult, read_file, run_command }
+import server/scenarios { CommandResult, check_concurrent, read_file, run_command, write_file }
 
 fn with_tool(scene: fn()) {
   scenarios.run(main, autostart: false, files: [("notes", "mine")], scene)
@@ -42,4 +42,33 @@ test "a folder that can't be made exits with 1" with scenarios {
     expect refused.exit_code == 1 and refused.stderr.starts_with("broken-plates: \"notes")
     expect read_file("notes") == "mine"
   })
+}
+
+test "an earlier puzzle is left alone unless it may be replaced" with scenarios {
+  with_tool(() => {
+    expect run_command("out {small} --seed 1").exit_code == 0
+    before = read_file("out/sheet-1.svg")
+    expect run_command("out {small} --seed 2") == CommandResult {
+      exit_code: 1,
+      stderr: "broken-plates: out already has a puzzle (see --replace)\n",
+    }
+
+    expect read_file("out/sheet-1.svg") == before
+  })
+}
+
+test "replacing removes all of the earlier pages, and nothing else" with scenarios {
+  with_tool(() => {
+    expect run_command("out --plates 3 --shards 4 --seed 1").stdout.contains("sheet-3.svg")
+    write_file("out/poster.svg", "mine")
+    expect run_command("out {small} --seed 1 --replace").exit_code == 0
+    expect read_file("out/sheet-3.svg") is none and read_file("out/key-3.svg") is none
+    expect read_file("out/poster.svg") == "mine"
+  })
+}
+
+test "two runs into one folder act as if one came after the other" with scenarios {
+  set_time_limit(120s)
+  options = "out --plates 2 --shards 3 {each("", "--replace")}"
+  with_tool(() => check_concurrent("{options} --seed 1", "{options} --seed 2"))
 }
