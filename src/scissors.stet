@@ -29,12 +29,18 @@ fn has_sharp_point(outline: [Edge]) -> Bool {
   false
 }
 
-// A narrow inlet counts too.
+// A narrow inlet counts too. A neck is narrowest either where a corner faces an edge, or, if it
+// tapers, where its sides are just `neck_detour` apart along the outline.
 fn has_neck(outline: [Edge]) -> Bool {
-  perimeter = geometry.length(outline)
+  // How far along the outline each edge starts, and then the whole length.
   var starts: List<F64> = [0.0]
   for i, edge in outline { starts.push(starts[i] + edge.length()) }
 
+  has_pinch(outline, starts) or narrowest_taper(outline, starts) < min_neck
+}
+
+fn has_pinch(outline: [Edge], starts: [F64]) -> Bool {
+  perimeter = starts[outline.size]
   for i, corner_edge in outline {
     corner = corner_edge.from.mm()
     for j, edge in outline {
@@ -46,6 +52,24 @@ fn has_neck(outline: [Edge]) -> Bool {
   }
 
   false
+}
+
+// How close two walkers come if one follows the other around, `neck_detour` behind. The step from
+// one to the other changes along a straight line, except when either turns a corner.
+fn narrowest_taper(outline: [Edge], starts: [F64]) -> F64 {
+  corners = starts[..outline.size]
+  turns = corners + corners.map(at => (at - neck_detour).floor_mod(starts[outline.size]))
+  steps = turns.sorted_by(at => at).map(at => {
+    Point.nearest(place_at(outline, starts, at + neck_detour) - place_at(outline, starts, at))
+  })
+
+  geometry.distance_to(geometry.outline_through(steps), vec2(0.0, 0.0))
+}
+
+fn place_at(outline: [Edge], starts: [F64], walked: F64) -> Vector {
+  at = walked.floor_mod(starts[outline.size])
+  i = starts[..outline.size].partition_point(start => start <= at) - 1
+  outline[i].from.mm() + outline[i].span() * ((at - starts[i]) / outline[i].length())
 }
 
 // A large circle inside the outline. The search may miss the largest, which errs toward calling a

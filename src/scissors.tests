@@ -34,6 +34,12 @@ test "a thin tail or a thin inlet spoils a roomy shard" {
   ]))
 }
 
+test "a tail is too thin even if no corner is at the place where it shows" {
+  // Its blunt tip is 2 mm wide, and 11 mm back it's still only 5 mm.
+  expect is_sliver(polygon([(0, 0), (100, 14), (100, 16), (0, 30)]))
+  expect not is_sliver(polygon([(0, 0), (100, 24), (100, 26), (0, 50)]))
+}
+
 test "the roomiest spot of a hollow shape is on the paper, not in the hollow" {
   hook = polygon([(0, 0), (90, 0), (90, 20), (20, 20), (20, 70), (90, 70), (90, 90), (0, 90)])
   spot = roomiest_spot(hook)
