@@ -95,13 +95,18 @@ pub fn without(outline: [Edge], stretch: [Edge]) -> List<Edge>? {
 
 pub fn length(path: [Edge]) -> F64 { path.sum(edge => edge.length()) }
 
-pub fn distance_to(path: [Edge], place: Vector) -> F64 {
-  var least = F64.infinity()
+pub fn nearest_on(path: [Edge], place: Vector) -> Vector {
+  var nearest = path[0].from.mm()
   for edge in path {
-    least = min(least, (edge.nearest_to(place) - place).length_squared())
+    rival = edge.nearest_to(place)
+    if (rival - place).length_squared() < (nearest - place).length_squared() { nearest = rival }
   }
 
-  least.sqrt()
+  nearest
+}
+
+pub fn distance_to(path: [Edge], place: Vector) -> F64 {
+  (nearest_on(path, place) - place).length()
 }
 
 // In square millimeters. It's positive if the outline runs clockwise on the page.

@@ -9,7 +9,11 @@ import ./scissors { is_sliver }
 // About how far a child's scissors stray from a line.
 const tolerance = 1.5
 
+// No jiggling closes a gap this wide.
+const hopeless_gap = 3.5
+
 const mark_count = 17
+const jiggles = 12
 const tries_per_crack = 600
 const tries_until_boldest = 100.0
 
@@ -22,30 +26,65 @@ pub fn look_alike(a: [Edge], b: [Edge]) -> Bool {
 
 fn reach(path: [Edge]) -> F64 { (path[path.size - 1].to.mm() - path[0].from.mm()).length() }
 
-// Lays one path on the other, start to start, with the turn and shift that fit best by least
-// squares, and tells whether each then stays close to the other.
-fn fits(a: [Edge], b: [Edge]) -> Bool {
-  a_marks = marks_along(a)
-  b_marks = marks_along(b)
-  a_middle = mean(a_marks)
-  b_middle = mean(b_marks)
+// A place on the path that's moved, and the place on the fixed one where it should go.
+type Pair { moved: Vector, fixed: Vector }
 
-  var agreement = vec2(0.0, 0.0)
-  for i, mark in a_marks {
-    from = mark - a_middle
-    to = b_marks[i] - b_middle
-    agreement += vec2(from.dot(to), from.cross(to))
-  }
+// A turn in radians about `pivot`, which is then carried to `target`.
+type Pose { pivot: Vector, angle: F64, target: Vector }
 
-  angle = agreement.y.atan2(agreement.x)
-  lies_along(a, a_middle, angle, b, b_middle) and lies_along(b, b_middle, -angle, a, a_middle)
+fn Pose.apply(self, place: Vector) -> Vector {
+  (place - @pivot).rotate(geometry.direction(@angle)) + @target
 }
 
-fn lies_along(moved: [Edge], pivot: Vector, angle: F64, fixed: [Edge], target: Vector) -> Bool {
-  turn = geometry.direction(angle)
-  moved.all(edge => [edge.from, edge.to].all(corner => {
-    geometry.distance_to(fixed, (corner.mm() - pivot).rotate(turn) + target) <= tolerance
-  }))
+fn Pose.undo(self, place: Vector) -> Vector {
+  (place - @target).rotate(geometry.direction(-@angle)) + @pivot
+}
+
+// Lays one path on the other, start to start, and tells whether each stays close to the other. Like
+// a child, it then jiggles them to close the widest gaps.
+fn fits(moved: [Edge], fixed: [Edge]) -> Bool {
+  (from, to) = (marks_along(moved), marks_along(fixed))
+  marks = List.filled_by(mark_count, i => Pair { moved: from[i], fixed: to[i] })
+  var pose = best_pose(marks, List.filled(mark_count, 1.0))
+
+  var weights = List.filled(moved.size + fixed.size + 2, 1.0)
+  for _ in 0..jiggles {
+    pairs = nearest_pairs(moved, fixed, pose)
+    gaps = pairs.map(pair => (pose.apply(pair.moved) - pair.fixed).length())
+    if gaps.all(gap => gap <= tolerance) { return true }
+    if gaps.any(gap => gap > hopeless_gap) { return false }
+
+    for i, gap in gaps { weights[i] *= gap + 0.1 }
+    pose = best_pose(pairs, weights)
+  }
+
+  false
+}
+
+// Pairs each corner of either path with the nearest place on the other.
+fn nearest_pairs(moved: [Edge], fixed: [Edge], pose: Pose) -> List<Pair> {
+  corners(moved).map(at => Pair { moved: at, fixed: geometry.nearest_on(fixed, pose.apply(at)) })
+    + corners(fixed).map(at => Pair { moved: geometry.nearest_on(moved, pose.undo(at)), fixed: at })
+}
+
+fn corners(path: [Edge]) -> List<Vector> { [path[0].from.mm()] + path.map(edge => edge.to.mm()) }
+
+// The pose that brings the pairs closest, by weighted least squares.
+fn best_pose(pairs: [Pair], weights: [F64]) -> Pose {
+  total = weights.sum()
+  var pivot = vec2(0.0, 0.0), target = pivot
+  for i, pair in pairs {
+    pivot += pair.moved * (weights[i] / total)
+    target += pair.fixed * (weights[i] / total)
+  }
+
+  var agreement = vec2(0.0, 0.0)
+  for i, pair in pairs {
+    (from, to) = (pair.moved - pivot, pair.fixed - target)
+    agreement += vec2(from.dot(to), from.cross(to)) * weights[i]
+  }
+
+  Pose { pivot, angle: agreement.y.atan2(agreement.x), target }
 }
 
 // Evenly spaced places on a path, including both ends.
@@ -63,12 +102,6 @@ fn marks_along(path: [Edge]) -> List<Vector> {
 
   marks.push(path[path.size - 1].to.mm())
   marks
-}
-
-fn mean(places: [Vector]) -> Vector {
-  var total = vec2(0.0, 0.0)
-  for place in places { total += place }
-  total / F64(places.size)
 }
 
 fn paths_of_cracks(all: [Plate]) -> List<List<Edge>> {

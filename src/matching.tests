@@ -21,6 +21,21 @@ test "a bump or an extra length that a child would see tells cracks apart" {
   expect not look_alike(straight, path([(0, 0), (44, 0)]))
 }
 
+// The coordinates are in hundredths of a millimeter.
+fn fine_path(places: [(Int, Int)]) -> List<Edge> {
+  geometry.path_through(places.map(((x, y)) => Point { x, y }))
+}
+
+test "cracks match even if it takes some jiggling to see it" {
+  a = fine_path([(1283, -201), (1376, -1260), (826, -1666), (153, -1869)])
+  b = fine_path([(-1310, 1552), (-1000, 1677), (-455, 2346), (192, 2279), (822, 2034)])
+  expect look_alike(a, b) and look_alike(b, a)
+
+  c = fine_path([(-4499, 1870), (-4209, 1953), (-4112, 2842), (-3226, 2457)])
+  d = fine_path([(1426, 696), (1012, 530), (1408, -263), (511, -409)])
+  expect look_alike(c, d) and look_alike(d, c)
+}
+
 type Length = Int where 14 <= it <= 170
 
 test "a roughly cut copy matches wherever it lies" (seed: u32, length: Length, degrees: u16) {
