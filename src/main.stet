@@ -10,7 +10,7 @@ import ./puzzles { PlateCount, ShardCount }
 data Options {
   folder: cli.File,
   plates: PlateCount = 3,  // how many plates, from 2 to 8
-  shards: ShardCount = 9,  // how many shards to print of each plate, from 3 to 20
+  shards: ShardCount = 9,  // how many shards to print of each plate, from 3 to 16
   one_glaze: Bool,         // paint every plate in the same colors, which is harder
   paper: Paper = :a4,      // the size of the pages
   seed: Int?,              // make this puzzle again, in place of a new one

@@ -28,7 +28,7 @@ test "the options that it prints make the same puzzle again" with scenarios {
 }
 
 test "a wrong option exits with 2, and saves nothing" with scenarios {
-  wrong = each("--plates 1", "--plates 9", "--shards 2", "--shards 21", "--paper a3", "--seed x")
+  wrong = each("--plates 1", "--plates 9", "--shards 2", "--shards 17", "--paper a3", "--seed x")
   with_tool(() => {
     refused = run_command("out {wrong}")
     expect refused.exit_code == 2 and refused.stderr.contains(wrong.cut(' ').0)

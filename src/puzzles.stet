@@ -9,8 +9,8 @@ import ./scissors
 // Each plate has a picture of its own, and there are eight.
 pub type PlateCount = Int where 2 <= it <= 8, "must be from 2 to 8"
 
-// Past 20, cracks get so short that they run out of shapes that can be told apart.
-pub type ShardCount = Int where 3 <= it <= 20, "must be from 3 to 20"
+// Past 16, cracks get so short that they run out of shapes that can be told apart.
+pub type ShardCount = Int where 3 <= it <= 16, "must be from 3 to 16"
 
 const tries_per_plate = 200
 
