@@ -1,0 +1,193 @@
+#!/usr/bin/env python3
+"""Runs the built program, and checks the rules in NOTES.md against the SVG files alone.
+
+Places are complex numbers, in millimeters. Nothing here is shared with the program.
+"""
+import cmath
+import glob
+import itertools
+import math
+import os
+import re
+import subprocess
+import xml.etree.ElementTree as xml
+
+
+def corners(polygon):
+    return tuple(complex(*map(float, pair.split(","))) for pair in polygon.get("points").split())
+
+
+def moved(group, place):
+    """Applies a group's translation and rotation."""
+    transform = group.get("transform")
+    x, y = re.search(r"translate\((\S+) (\S+?)\)", transform).groups()
+    degrees = re.search(r"rotate\((\S+?)\)", transform)
+    turn = cmath.rect(1, math.radians(float(degrees[1]))) if degrees else 1
+    return place * turn + complex(float(x), float(y))
+
+
+def strokes(path):
+    return list(zip(path, path[1:]))
+
+
+def edges(outline):
+    return strokes(outline + outline[:1])
+
+
+def distance(place, lines):
+    return min(
+        abs(a + (b - a) * min(1, max(0, ((place - a) / (b - a)).real)) - place) for a, b in lines
+    )
+
+
+def is_inside(place, outline):
+    return abs(sum(cmath.phase((b - place) / (a - place)) for a, b in edges(outline))) > math.pi
+
+
+def number(tag):
+    return int(tag.find("{*}text").text)
+
+
+def read_key(folder):
+    """Returns each number's plate and outline, each plate's painting, and the withheld numbers."""
+    shards, paintings, withheld = {}, {}, []
+    for name in glob.glob(f"{folder}/key-*.svg"):
+        page = xml.parse(name).getroot()
+        plate = page.find("{*}g/{*}use").get("href")
+        paintings[plate] = xml.tostring(page.find(f"{{*}}defs/*[@id='{plate[1:]}']"))
+        tags = page.findall(".//*[@class='tag']")
+        for kind in ["printed", "withheld"]:
+            for outline in map(corners, page.find(f".//*[@class='{kind}']")):
+                [tag] = [tag for tag in tags if is_inside(moved(tag, 0), outline)]
+                assert number(tag) not in shards, "a number is used twice"
+                assert distance(moved(tag, 0), edges(outline)) > 6.99, "a shard is too narrow"
+                shards[number(tag)] = (plate, outline)
+                if kind == "withheld":
+                    withheld.append(number(tag))
+    return shards, paintings, withheld
+
+
+def check_sheet(name, shards, paintings):
+    """Returns the numbers on the sheet."""
+    page = xml.parse(name).getroot()
+    width, height = map(float, page.get("viewBox").split()[2:])
+    assert (page.get("width"), page.get("height")) == (f"{width:g}mm", f"{height:g}mm")
+    room, numbers, placed = page.find("{*}g"), [], []
+    for group, tag in room:
+        clip, clipped, line = group
+        plate, outline = shards[number(tag)]
+        assert corners(clip[0]) == corners(line) == outline, "the key has another shape"
+        assert clipped.get("clip-path") == f"url(#{clip.get('id')})"
+        assert clipped[0].get("href") == plate, "the key has another plate"
+        assert xml.tostring(page.find(f"{{*}}defs/*[@id='{plate[1:]}']")) == paintings[plate]
+        assert abs(cmath.phase(moved(group, 1) - moved(group, 0))) > math.radians(19)
+
+        on_page = tuple(moved(room, moved(group, corner)) for corner in outline)
+        assert is_inside(moved(room, moved(tag, 0)), on_page), "a number is off its shard"
+        assert all(10 < p.real < width - 10 and 24 < p.imag < height - 15 for p in on_page)
+        numbers.append(number(tag))
+        placed.append(on_page)
+
+    ids = [element.get("id") for element in page.iter() if element.get("id")]
+    assert len(ids) == len(set(ids)), "an id is used twice"
+    for a, b in itertools.permutations(placed, 2):
+        lines = edges(b)
+        assert all(distance(p, lines) >= 3 and not is_inside(p, b) for p in a), "shards touch"
+    return numbers
+
+
+def check_cover(outlines):
+    for x, y in itertools.product(range(-90, 90, 5), repeat=2):
+        place = complex(x + 0.1234, y + 0.5678)
+        if abs(abs(place) - 85) > 0.1:
+            layers = sum(is_inside(place, outline) for outline in outlines)
+            assert layers == (abs(place) < 85), f"{layers} shards cover {place}"
+
+    # Not even a hair is lost between the samples: an edge is on the rim, or has an exact partner.
+    every_edge = [edge for outline in outlines for edge in edges(outline)]
+    assert len(every_edge) == len(set(every_edge))
+    for a, b in set(every_edge) - {(b, a) for a, b in every_edge}:
+        assert abs((a + b) / 2) > 84.9, "an edge has no neighbor"
+
+
+def check_scissors(outline):
+    for (a, b), (_, c) in edges(tuple(edges(outline))):
+        assert abs(cmath.phase((a - b) / (c - b))) > math.radians(29.99), "a point is too sharp"
+
+    places, walked = [], 0
+    for a, b in edges(outline):
+        steps = math.ceil(abs(b - a) / 1.5)
+        places += [(a + (b - a) * i / steps, walked + abs(b - a) * i / steps) for i in range(steps)]
+        walked += abs(b - a)
+    for (p, to_p), (q, to_q) in itertools.combinations(places, 2):
+        if 24 < to_q - to_p < walked - 24:
+            assert abs(p - q) > 5.99, f"a neck is {abs(p - q):.2f} mm wide"
+
+
+def cracks(outlines):
+    for a, b in itertools.combinations(outlines, 2):
+        onward = dict(set(edges(a)) & {(to, start) for start, to in edges(b)})
+        for start in set(onward) - set(onward.values()):
+            path = [start]
+            while path[-1] in onward:
+                path.append(onward[path[-1]])
+            yield path
+
+
+def can_be_laid_together(a, b):
+    """Tries many ways to lay one crack on another, and tells whether any stays within 1 mm."""
+    def level(path):
+        span = path[-1] - path[0]
+        return [(p - (path[0] + path[-1]) / 2) * abs(span) / span for p in path]
+
+    reach = abs(a[-1] - a[0])
+    if abs(reach - abs(b[-1] - b[0])) > 2:
+        return False
+    nudges = [-0.8, -0.4, 0, 0.4, 0.8]
+    fixed = level(a)
+    lines = strokes(fixed)
+    for path in [level(b), level(b[::-1])]:
+        if any(distance(p, lines) > 3.5 for p in path):
+            continue
+        for x, y, tilt in itertools.product(nudges, repeat=3):
+            laid = [p * cmath.rect(1, 2 * tilt / reach) + complex(x, y) for p in path]
+            if all(distance(p, lines) <= 1 for p in laid):
+                if all(distance(p, strokes(laid)) <= 1 for p in fixed):
+                    return True
+    return False
+
+
+def check(seed, plate_count, printed_each, *more):
+    folder = f"puzzle-{seed}"
+    options = f"--seed {seed} --plates {plate_count} --shards {printed_each}".split() + list(more)
+    print(*options, flush=True)
+    subprocess.run([os.environ["PROGRAM"], folder, *options], check=True, stdout=subprocess.DEVNULL)
+    xml.parse(f"{folder}/mat.svg")
+
+    shards, paintings, withheld = read_key(folder)
+    sheets = glob.glob(f"{folder}/sheet-*.svg")
+    printed = [number for name in sheets for number in check_sheet(name, shards, paintings)]
+    assert len(paintings) == plate_count
+    assert sorted(printed) + withheld == sorted(shards) == list(range(1, len(shards) + 1))
+    assert len(withheld) == 1
+
+    every_crack = []
+    for plate in paintings:
+        assert sum(shards[number][0] == plate for number in printed) == printed_each
+        outlines = [outline for owner, outline in shards.values() if owner == plate]
+        check_cover(outlines)
+        for outline in outlines:
+            check_scissors(outline)
+        every_crack += cracks(outlines)
+
+    assert can_be_laid_together(every_crack[0], [p * 1j + 5 for p in every_crack[0]])
+    for a, b in itertools.combinations(every_crack, 2):
+        assert not can_be_laid_together(a, b), f"two cracks match: {a} {b}"
+
+
+if __name__ == "__main__":
+    check(1, 2, 3)
+    check(2, 3, 9)
+    check(3, 8, 3, "--paper", "letter")
+    check(4, 4, 14, "--one-glaze")
+    check(5, 8, 16, "--paper", "letter")  # This is the largest puzzle.
