@@ -114,6 +114,16 @@ pub fn jagged(edit rng: Rng, ends: Edge, boldness: F64 = 0.0) -> List<Edge> {
   geometry.path_through(points)
 }
 
+// Another path between a crack's ends. Some go by way of one of its corners, because a merge can
+// leave a hooked crack, and a direct path would flatten the shard inside the hook.
+pub fn reroute(edit rng: Rng, crack: Crack, boldness: F64) -> List<Edge> {
+  ends = crack.ends()
+  corner = crack.path[rng.below(crack.path.size)].from
+  legs = [Edge { from: ends.from, to: corner }, Edge { from: corner, to: ends.to }]
+  if legs.any(leg => leg.length() < min_crack_length) { return jagged(edit rng, ends, boldness) }
+  jagged(edit rng, legs[0], boldness) + jagged(edit rng, legs[1], boldness)
+}
+
 // Merges each sliver into the smallest neighbor with which it makes a shard that can be cut out.
 // Returns false if one has no such neighbor.
 fn merge_slivers(edit plate: Plate) -> Bool {

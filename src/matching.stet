@@ -139,7 +139,7 @@ pub fn make_distinct(edit rng: Rng, edit plate: Plate, others: [Plate]) -> Bool 
 fn redraw(edit rng: Rng, edit plate: Plate, crack: Crack, seen: [List<Edge>]) -> List<Edge>? {
   // Gentle shapes are easier to cut, but there are few of them, so later tries are bolder.
   for tried in 0..tries_per_crack {
-    path = cracking.jagged(edit rng, crack.ends(), min(1.0, F64(tried) / tries_until_boldest))
+    path = cracking.reroute(edit rng, crack, min(1.0, F64(tried) / tries_until_boldest))
     if seen.any(earlier => look_alike(path, earlier)) { continue }
 
     var redrawn = copy plate

@@ -72,3 +72,13 @@ test "of two matching cracks on one plate, just one is redrawn" {
   expect not has_look_alikes([plate])
   expect plate.cracks().count(crack => crack.path.size == 1) == 1
 }
+
+// Its plate has a hooked crack, which leaves the rim and comes back 17 mm away.
+test "a hooked crack is redrawn without flattening its shard" {
+  var rng = random.new(1122854697)
+  original = cracking.break_plate(edit rng, 6) else panic("there's room for six shards")
+  expect original.cracks().any(crack => geometry.length(crack.path) > 3.0 * crack.ends().length())
+
+  var twin = copy original
+  expect make_distinct(edit rng, edit twin, [original])
+}
