@@ -1,5 +1,4 @@
 // Chooses and draws each plate's decoration. Radii are in millimeters.
-import arrays
 import markup
 import random { Rng }
 import ./bands { Band, Pattern, ring }
@@ -9,7 +8,7 @@ import ./plates
 import ./puzzles { PlateCount }
 
 // The bands are listed from the rim inward.
-pub data Painting { glaze: Glaze, picture: Picture, bands: [Band; 3] }
+pub data Painting { glaze: Glaze, picture: Picture, bands: List<Band> }
 
 // No two plates have the same picture, or the same pattern in the same band, so their shards can be
 // sorted even if they share a glaze.
@@ -26,7 +25,7 @@ pub fn choose(edit rng: Rng, count: PlateCount, one_glaze: Bool) -> List<Paintin
     Painting {
       glaze: glazes_in_turn[if one_glaze { 0 } else { at }],
       picture: pictures_in_turn[at],
-      bands: arrays.map([0, 1, 2], band => Band {
+      bands: List.filled_by(edges.size, band => Band {
         pattern: patterns[(at + 3 * band) % patterns.size],
         inner: edges[band].0,
         outer: edges[band].1,
@@ -43,7 +42,7 @@ pub fn Painting.name(self) -> Text { "{@glaze.name} {@picture.name}" }
 pub fn Painting.draw(self, id: Int) -> Html {
   var rings = List<Html>()
   for at, band in @bands { rings.push(band.draw(@glaze, id * @bands.size + at)) }
-  scale = ((@bands[2].inner - 2.0) / pictures.radius).round_to(3)
+  scale = ((@bands[@bands.size - 1].inner - 2.0) / pictures.radius).round_to(3)
 
   """
     <g stroke-linecap='round' stroke-linejoin='round'>
