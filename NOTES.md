@@ -14,3 +14,16 @@ The spec gives no measurements. These are guesses, and nobody has tried them wit
 5. On a sheet, no shard touches another or runs into the margin.
 6. The key tells the truth: a number there marks the same shard, with the same decoration, as on the sheets.
 7. A folder never holds pages of two different puzzles.
+
+## Other rules
+- A plate is 170 mm across, and the key shows it at that size.
+- Every plate has the same number of printed shards. The incomplete one is broken into one more.
+- Numbers follow the mixed order, and the withheld shard has the last.
+- A printed shard is turned by at least 20°, and its number is upright on the sheet.
+- A crack's ends are at least 14 mm apart.
+- A notch or an inlet that's too narrow makes a sliver, just as a point or a neck does.
+- A sliver is merged into the smallest neighbor with which it can be cut out. If there's none, the crack that made it is dropped.
+- If a matching crack has no room for a new shape, its plate is broken afresh.
+- There are at most 8 plates because each has its own picture, and at most 16 printed shards of each because shorter cracks run out of distinct shapes.
+- A folder that has mat.svg, sheet-N.svg or key-N.svg is refused. `--replace` removes those files first, so a run that's cut short can leave a puzzle with pages missing.
+- What the command prints doesn't give the answer.
