@@ -63,11 +63,7 @@ pub fn backward(path: [Edge]) -> List<Edge> {
   claim every point: Point { winding(result, point) == -winding(path, point) }
 
   var reversed = List<Edge>()
-  for at, edge in reverse path {
-    invariant every point: Point { winding(reversed, point) == -winding(path[at..], point) }
-
-    reversed.push(edge.flipped())
-  }
+  for edge in reverse path { reversed.push(edge.flipped()) }
 
   reversed
 }

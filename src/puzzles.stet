@@ -79,8 +79,6 @@ fn mix(edit rng: Rng, all: [Plate], withheld: Piece) -> List<Piece> {
 
   var pieces = List<Piece>()
   for plate in 0..all.size {
-    invariant all_but_one(all[..plate], pieces, withheld)
-
     for shard in 0..all[plate].shards.size {
       invariant every piece: Piece {
         is_done = is_shard_of(all[..plate], piece) or (piece.plate == plate and piece.shard < shard)
