@@ -1,54 +1,100 @@
-import ./geometry { Point }
+import vectors { vec2 }
+import ./geometry { Edge, Point }
 import ./shapes { at, path, polygon }
 
-fn zigzag() -> List<Edge> { path([(0, 0), (8, 5), (16, -2), (30, 0)]) }
-
-test "a crack matches itself from either end, but not its mirror image" {
-  expect look_alike(zigzag(), zigzag())
-  expect look_alike(zigzag(), geometry.backward(zigzag()))
-  expect not look_alike(zigzag(), path([(0, 0), (8, -5), (16, 2), (30, 0)]))
-}
-
-test "the same shape matches however many corners draw it" {
-  expect look_alike(path([(0, 0), (40, 0)]), path([(0, 0), (0, 3), (0, 10), (0, 40)]))
-}
-
-test "a bump or an extra length that a child would see tells cracks apart" {
-  straight = path([(0, 0), (40, 0)])
-  bumped = path([(0, 0), (17, 0), (20, 3), (23, 0), (40, 0)])
-  expect not look_alike(straight, bumped) and not look_alike(bumped, straight)
-  expect look_alike(straight, path([(0, 0), (42, 0)]))
-  expect not look_alike(straight, path([(0, 0), (44, 0)]))
-}
+fn confusable(a: [Edge], b: [Edge]) -> Bool { look_alike(Shape.of(a), Shape.of(b)) }
 
 // The coordinates are in hundredths of a millimeter.
 fn fine_path(places: [(Int, Int)]) -> List<Edge> {
   geometry.path_through(places.map(((x, y)) => Point { x, y }))
 }
 
+fn zigzag() -> List<Edge> { path([(0, 0), (8, 5), (16, -2), (30, 0)]) }
+
+test "a crack matches itself from either end, but not its mirror image" {
+  expect confusable(zigzag(), zigzag())
+  expect confusable(zigzag(), geometry.backward(zigzag()))
+  expect not confusable(zigzag(), path([(0, 0), (8, -5), (16, 2), (30, 0)]))
+}
+
+test "the same shape matches however many corners draw it" {
+  expect confusable(path([(0, 0), (40, 0)]), path([(0, 0), (0, 3), (0, 10), (0, 40)]))
+}
+
+// A straight crack is laid halfway up the bump, or with half of the extra length at each end.
+test "a bump or an extra length tells cracks apart once it leaves a gap over 1.5 mm" {
+  extra = each(200, 299, 304, 400)
+  straight = path([(0, 0), (40, 0)])
+  other = each(
+    fine_path([(0, 0), (1700, 0), (2000, extra), (2300, 0), (4000, 0)]),
+    fine_path([(0, 0), (4000 + extra, 0)]),
+  )
+  expect confusable(straight, other) == (extra < 300)
+  expect confusable(other, straight) == (extra < 300)
+}
+
+test "a crack that only just escapes matching is redrawn too" {
+  straight = Shape.of(path([(0, 0), (40, 0)]))
+  expect is_taken(Shape.of(fine_path([(0, 0), (4301, 0)])), [straight])
+  expect not is_taken(Shape.of(fine_path([(0, 0), (4305, 0)])), [straight])
+}
+
+// These two were once printed in one puzzle.
+test "cracks match if their best fit is 1.43 mm" {
+  a = fine_path([
+    (70, 1257),
+    (833, 1748),
+    (1522, 2207),
+    (2076, 2361),
+    (2559, 2985),
+    (2999, 3142),
+    (3328, 3782),
+    (3838, 4142),
+  ])
+  b = fine_path([
+    (3685, 1847),
+    (3419, 1168),
+    (2947, 531),
+    (2830, -20),
+    (2288, -509),
+    (2233, -1261),
+    (2255, -2123),
+    (1932, -2516),
+  ])
+  expect confusable(a, b) and confusable(b, a)
+}
+
+test "cracks match even if an end of one lies beside the middle of the other" {
+  hooked = path([(0, 0), (40, 0), (40, 1), (34, 1)])
+  expect confusable(hooked, path([(0, 0), (40, 0)]))
+}
+
 test "cracks match even if it takes some jiggling to see it" {
   a = fine_path([(1283, -201), (1376, -1260), (826, -1666), (153, -1869)])
   b = fine_path([(-1310, 1552), (-1000, 1677), (-455, 2346), (192, 2279), (822, 2034)])
-  expect look_alike(a, b) and look_alike(b, a)
+  expect confusable(a, b) and confusable(b, a)
 
   c = fine_path([(-4499, 1870), (-4209, 1953), (-4112, 2842), (-3226, 2457)])
   d = fine_path([(1426, 696), (1012, 530), (1408, -263), (511, -409)])
-  expect look_alike(c, d) and look_alike(d, c)
+  expect confusable(c, d) and confusable(d, c)
 }
 
 type Length = Int where 14 <= it <= 170
 
+// At 1.49 mm, every corner slips as far as it may, less what rounding to the grid can add.
 test "a roughly cut copy matches wherever it lies" (seed: u32, length: Length, degrees: u16) {
   var rng = random.new(seed)
   crack = cracking.jagged(edit rng, Edge { from: at(0, 0), to: at(length, 0) }, rng.float())
   turn = geometry.direction(F64(degrees).to_radians())
+  stray = each(0.5, 1.49)
   var corners = List<Point>()
   for corner in [crack[0].from] + crack.map(edge => edge.to) {
-    slip = geometry.direction(7.0 * rng.float()) * 0.5
+    slip = geometry.direction(7.0 * rng.float()) * stray
     corners.push(Point.nearest((corner.mm() + slip).rotate(turn) + vec2(30.0, -12.0)))
   }
 
-  expect look_alike(crack, geometry.path_through(corners))
+  expect confusable(crack, geometry.path_through(corners))
+  expect confusable(geometry.path_through(corners), crack)
 }
 
 test "of two plates broken the same way, one has every crack redrawn" (seed: u32) {
