@@ -4,6 +4,7 @@
 Places are complex numbers, in millimeters. Nothing here is shared with the program.
 """
 import cmath
+import functools
 import glob
 import itertools
 import math
@@ -131,34 +132,55 @@ def cracks(outlines):
             path = [start]
             while path[-1] in onward:
                 path.append(onward[path[-1]])
-            yield path
+            yield tuple(path)
+
+
+@functools.cache
+def leveled(path):
+    """Returns the path with its two farthest corners level about 0, and the distance between them."""
+    a, b = max(itertools.combinations(path, 2), key=lambda pair: abs(pair[0] - pair[1]))
+    return [(p - (a + b) / 2) * abs(b - a) / (b - a) for p in path], abs(b - a)
 
 
 def can_be_laid_together(a, b):
-    """Tries many ways to lay one crack on another, and tells whether any stays within 1 mm."""
-    def level(path):
-        span = path[-1] - path[0]
-        return [(p - (path[0] + path[-1]) / 2) * abs(span) / span for p in path]
-
-    reach = abs(a[-1] - a[0])
-    if abs(reach - abs(b[-1] - b[0])) > 2:
+    """Tells whether one crack can be laid within 1.5 mm of another. It may say so up to 1.505."""
+    (fixed, span), (loose, loose_span) = leveled(a), leveled(b)
+    if abs(span - loose_span) > 3:
         return False
-    nudges = [-0.8, -0.4, 0, 0.4, 0.8]
-    fixed = level(a)
-    lines = strokes(fixed)
-    for path in [level(b), level(b[::-1])]:
-        if any(distance(p, lines) > 3.5 for p in path):
-            continue
-        for x, y, tilt in itertools.product(nudges, repeat=3):
-            laid = [p * cmath.rect(1, 2 * tilt / reach) + complex(x, y) for p in path]
-            if all(distance(p, lines) <= 1 for p in laid):
-                if all(distance(p, strokes(laid)) <= 1 for p in fixed):
-                    return True
+    fixed_lines, loose_lines = strokes(fixed), strokes(loose)
+    fixed, loose = sorted(fixed, key=abs, reverse=True), sorted(loose, key=abs, reverse=True)
+    arm = abs(loose[0])
+
+    def gaps(turn, shift):
+        """Yields each corner's gap, and how far that corner is from the pivot."""
+        for p in loose:
+            yield distance(p * turn + shift, fixed_lines), abs(p)
+        for p in fixed:
+            yield distance((p - shift) / turn, loose_lines), abs(p - shift)
+
+    # A cell is a range of angles and a square of shifts, each as its middle and half its width.
+    # The pivot is between two corners, so it lands no farther out than a fixed corner and a gap.
+    cells = [(0, math.pi, 0, abs(fixed[0]) + 1.5)]
+    while cells:
+        angle, swing, shift, slide = cells.pop()
+        widest = 0
+        for gap, lever in gaps(cmath.rect(1, angle), shift):
+            if gap - lever * swing - slide * math.sqrt(2) > 1.5:
+                break
+            widest = max(widest, gap)
+        else:
+            if widest <= 1.505:
+                return True
+            if swing * arm > slide:
+                cells += [(angle + way * swing / 2, swing / 2, shift, slide) for way in (-1, 1)]
+            else:
+                quarters = (1 + 1j, 1 - 1j, -1 + 1j, -1 - 1j)
+                cells += [(angle, swing, shift + way * slide / 2, slide / 2) for way in quarters]
     return False
 
 
 def check(seed, plate_count, printed_each, *more):
-    folder = f"puzzle-{seed}"
+    folder = f"puzzle-{seed}-{plate_count}-{printed_each}"
     options = f"--seed {seed} --plates {plate_count} --shards {printed_each}".split() + list(more)
     print(*options, flush=True)
     subprocess.run([os.environ["PROGRAM"], folder, *options], check=True, stdout=subprocess.DEVNULL)
@@ -180,14 +202,18 @@ def check(seed, plate_count, printed_each, *more):
             check_scissors(outline)
         every_crack += cracks(outlines)
 
-    assert can_be_laid_together(every_crack[0], [p * 1j + 5 for p in every_crack[0]])
+    assert can_be_laid_together(every_crack[0], tuple(p * 1j + 5 for p in every_crack[0]))
     for a, b in itertools.combinations(every_crack, 2):
         assert not can_be_laid_together(a, b), f"two cracks match: {a} {b}"
 
 
 if __name__ == "__main__":
+    assert can_be_laid_together((0, 40), (0, 17j, 2.99 + 20j, 23j, 40j))
+    assert not can_be_laid_together((0, 40), (0, 17j, 3.02 + 20j, 23j, 40j))
+
     check(1, 2, 3)
     check(2, 3, 9)
     check(3, 8, 3, "--paper", "letter")
     check(4, 4, 14, "--one-glaze")
+    check(3, 3, 9, "--paper", "letter")  # Two of its cracks were once within 1.43 mm.
     check(5, 8, 16, "--paper", "letter")  # This is the largest puzzle.
