@@ -93,7 +93,10 @@ fn slide(taken: [Int], columns: [Span], left: Size, room: Room) -> Spot? {
   }
 
   var down = 0
-  for at, span in columns { down = max(down, taken[left + at] - span.top) }
+  for at, span in columns {
+    down = max(down, taken[left + at] - span.top)
+    if down + span.bottom > room.height { return none }  // Most tries are on a full sheet.
+  }
 
   var lowest = 0, trapped = 0
   for at, span in columns {
