@@ -136,6 +136,18 @@ fn touch(a: Edge, b: Edge) -> Bool {
     and side(b, a.from).sign() * side(b, a.to).sign() <= 0
 }
 
+// Whether two pieces of paper are at least `gap` apart everywhere. Edges that don't cross are
+// closest at a corner.
+pub fn are_apart(a: [Edge], b: [Edge], gap: F64) -> Bool {
+  a.all(edge => b.all(other => not touch(edge, other)))
+    and corners_stay_out(a, b, gap)
+    and corners_stay_out(b, a, gap)
+}
+
+fn corners_stay_out(outline: [Edge], other: [Edge], gap: F64) -> Bool {
+  outline.all(edge => not contains(other, edge.from) and distance_to(other, edge.from.mm()) >= gap)
+}
+
 // Whether the outline is the edge of one piece of paper: it's closed, it runs clockwise, and it
 // never touches itself.
 pub fn is_one_piece(outline: [Edge]) -> Bool {

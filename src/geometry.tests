@@ -27,3 +27,12 @@ test "an open, backward, flat, crossed, pinched or doubled outline isn't one pie
   expect not is_one_piece(polygon([(0, 0), (20, 0), (20, 20), (10, 0), (0, 20)]))
   expect not is_one_piece(polygon([(0, 0), (20, 0), (10, 0), (10, 10)]))
 }
+
+test "pieces aren't apart if they cross, one holds the other, or a corner nears an edge" {
+  upright = polygon([(40, -40), (60, -40), (60, 60), (40, 60)])
+  inside = polygon([(45, 5), (55, 5), (55, 15), (45, 15)])
+  pointing = polygon([(50, 22), (70, 60), (30, 60)])
+  other = each(upright, inside, pointing)
+  expect not are_apart(box(100, 20), other, 3.0) and not are_apart(other, box(100, 20), 3.0)
+  expect are_apart(box(100, 20), pointing, 2.0)
+}

@@ -2,10 +2,14 @@
 // are already there. Lengths are in millimeters, and a sheet is divided into columns 1 mm wide.
 import random { Rng }
 import vectors { vec2 }
-import ./geometry { Edge, Vector }
+import ./geometry { Edge, Point, Vector }
 
 // The blank paper around each shard. Two shards are about twice this far apart.
 const padding = 2.0
+
+// The least that a finished sheet may leave between two shards, and between a shard and the margin.
+const min_gap = 3.0
+const min_inset = 1.0
 
 // No shard is printed so near upright that it shows how it sits in its plate.
 const min_turn_degrees = 20
@@ -37,6 +41,7 @@ type Spot { left: Size, down: Int, cost: Int }
 // turned.
 pub fn pack(edit rng: Rng, shards: [List<Edge>], room: Room) -> List<Placement> {
   claim result.size == shards.size
+  claim is_clear(shards, result, room)
 
   // For each sheet, how far down each column is taken.
   var sheets = List<List<Int>>(), placements = List<(Size, Placement)>()
@@ -50,7 +55,34 @@ pub fn pack(edit rng: Rng, shards: [List<Edge>], room: Room) -> List<Placement> 
     placements.push((at, place(edit sheets, footprints, room)))
   }
 
-  placements.sorted_by(((at, _)) => at).map(((_, placement)) => placement)
+  in_order = placements.sorted_by(((at, _)) => at).map(((_, placement)) => placement)
+  if not is_clear(shards, in_order, room) { panic("a shard is too near another, or the margin") }
+  in_order
+}
+
+// Measures the outlines as they'll be drawn, and knows nothing of columns or footprints.
+fn is_clear(shards: [List<Edge>], placements: [Placement], room: Room) -> Bool {
+  if placements.size != shards.size { return false }
+  placed = List.filled_by(shards.size, at => {
+    geometry.outline_through(
+      shards[at].map(edge => Point.nearest(placements[at].apply(edge.from.mm())))
+    )
+  })
+
+  for at, outline in placed {
+    if not outline.all(edge => room.holds(edge.from.mm())) { return false }
+    for other in 0..at {
+      if placements[other].sheet != placements[at].sheet { continue }
+      if not geometry.are_apart(outline, placed[other], min_gap) { return false }
+    }
+  }
+
+  true
+}
+
+fn Room.holds(self, place: Vector) -> Bool {
+  min_inset <= place.x <= F64(@width) - min_inset
+    and min_inset <= place.y <= F64(@height) - min_inset
 }
 
 // Puts one of a shard's footprints on the first sheet that has room.

@@ -50,3 +50,33 @@ test "two plates in ten shards each take no more than two sheets" {
 
   expect pack(edit rng, shards, room).all(placement => placement.sheet < 2)
 }
+
+// Half a turn leaves a box's first corner at its bottom right.
+fn with_corner_at(x: F64, y: F64, sheet: Size = 0) -> Placement {
+  Placement { sheet, degrees: 180, center: vec2(x, y) }
+}
+
+test "the last check refuses a shard within 1 mm of any margin" {
+  inset = each(-5.0, 0.99, 1.0)
+  placement = each(
+    with_corner_at(20.0 + inset, 100.0),
+    with_corner_at(190.0 - inset, 100.0),
+    with_corner_at(100.0, 20.0 + inset),
+    with_corner_at(100.0, 250.0 - inset),
+  )
+  expect is_clear([box(20, 20)], [placement], room) == (inset == 1.0)
+}
+
+test "the last check refuses two shards within 3 mm, if they're on one sheet" {
+  (gap, sheet) = (each(-20.0, -5.0, 0.0, 2.99, 3.0), each(0, 1))
+  placements = [
+    with_corner_at(50.0, 50.0),
+    with_corner_at(150.0, 150.0),
+    with_corner_at(70.0 + gap, 50.0, sheet),
+  ]
+  expect is_clear(List.filled(3, box(20, 20)), placements, room) == (gap == 3.0 or sheet == 1)
+}
+
+test "the last check refuses a shard that has no place" {
+  expect not is_clear([box(20, 20), box(20, 20)], [with_corner_at(50.0, 50.0)], room)
+}
