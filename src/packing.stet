@@ -37,14 +37,62 @@ type Span { top: Int, bottom: Int }
 // A place for a footprint. A lower cost is better.
 type Spot { left: Size, down: Int, cost: Int }
 
+// The 1 mm squares of a sheet that are set aside for one shard.
+data Patch { left: Size, down: Int, columns: List<Span> }
+
+spec fn has_square(patch: Patch, x: Int, y: Int) -> Bool {
+  0 <= x - patch.left < patch.columns.size
+    and patch.columns[x - patch.left].top <= y - patch.down < patch.columns[x - patch.left].bottom
+}
+
+// `taken` says how far down each column is taken.
+type Sheet { room: Room, taken: List<Int>, patches: ProofOnly<List<Patch>> = proof_only([]) }
+  claim @taken.size == @room.width
+  claim every depth in @taken { 0 <= depth <= @room.height }
+  // Every patch is within what's taken, and so inside the room.
+  claim every patch in @patches {
+    every x: Int {
+      every y: Int {
+        if has_square(patch, x, y) { x < @taken.size and 0 <= y < @taken[x] }
+      }
+    }
+  }
+  // No square is given to two shards.
+  claim every i, patch in @patches {
+    every j in 0..i {
+      every x: Int {
+        every y: Int {
+          not (has_square(patch, x, y) and has_square(@patches[j], x, y))
+        }
+      }
+    }
+  }
+
+// Whether a footprint at this spot is inside the room, and below all that's taken.
+spec fn is_free(sheet: Sheet, columns: [Span], spot: Spot) -> Bool {
+  spot.left + columns.size <= sheet.taken.size and every at, span in columns {
+    sheet.taken[spot.left + at] <= spot.down + span.top
+      and spot.down + span.bottom <= sheet.room.height
+  }
+}
+
+fn Sheet.reserve(edit self, columns: [Span], spot: Spot) {
+  proved require is_free(self, columns, spot)
+  claim @patches == old @patches + [Patch { left: spot.left, down: spot.down, columns }]
+
+  @patches = proof_only(@patches + [Patch { left: spot.left, down: spot.down, columns }])
+  for at, span in columns {
+    @taken[spot.left + at] = max(@taken[spot.left + at], spot.down + span.bottom)
+  }
+}
+
 // Returns a placement for each shard, in order. Each has to fit on an empty sheet, however it's
 // turned.
 pub fn pack(edit rng: Rng, shards: [List<Edge>], room: Room) -> List<Placement> {
   claim result.size == shards.size
   claim is_clear(shards, result, room)
 
-  // For each sheet, how far down each column is taken.
-  var sheets = List<List<Int>>(), placements = List<(Size, Placement)>()
+  var sheets = List<Sheet>(), placements = List<(Size, Placement)>()
 
   // The largest go first, which leaves small ones to fill the gaps.
   for at in List.filled_by(shards.size, at => at).sorted_by(at => -geometry.area(shards[at])) {
@@ -86,16 +134,25 @@ fn Room.holds(self, place: Vector) -> Bool {
 }
 
 // Puts one of a shard's footprints on the first sheet that has room.
-fn place(edit sheets: List<List<Int>>, footprints: [Footprint], room: Room) -> Placement {
-  for sheet in 0..=sheets.size {
-    if sheet == sheets.size { sheets.push(List.filled(room.width, 0)) }
-    (chosen, spot) = best_spot(sheets[sheet], footprints, room) else continue
-
-    shape = footprints[chosen]
-    for column, span in shape.columns {
-      sheets[sheet][spot.left + column] = spot.down + span.bottom
+fn place(edit sheets: List<Sheet>, footprints: [Footprint], room: Room) -> Placement {
+  // The shard is put on the patch that was just set aside for it.
+  claim result.sheet < sheets.size
+    and sheets[result.sheet].patches.last() is some(patch)
+    and any shape in footprints {
+      result.degrees == shape.degrees
+        and patch.columns == shape.columns
+        and identical(result.center, shape.center + vec2(F64(patch.left), F64(patch.down)))
     }
 
+  for sheet in 0..=sheets.size {
+    if sheet == sheets.size {
+      sheets.push(Sheet { room, taken: List.filled(room.width, 0) })
+    }
+
+    (chosen, spot) = best_spot(sheets[sheet], footprints) else continue
+
+    shape = footprints[chosen]
+    sheets[sheet].reserve(shape.columns, spot)
     center = shape.center + vec2(F64(spot.left), F64(spot.down))
     return Placement { sheet, degrees: shape.degrees, center }
   }
@@ -103,11 +160,15 @@ fn place(edit sheets: List<List<Int>>, footprints: [Footprint], room: Room) -> P
   panic("a shard is larger than a sheet")
 }
 
-fn best_spot(taken: [Int], footprints: [Footprint], room: Room) -> (Size, Spot)? {
+fn best_spot(sheet: Sheet, footprints: [Footprint]) -> (Size, Spot)? {
+  claim if result is some((at, spot)) {
+    at < footprints.size and is_free(sheet, footprints[at].columns, spot)
+  }
+
   var best: (Size, Spot)? = none
   for at, shape in footprints {
-    for left in 0..=room.width - shape.columns.size {
-      spot = slide(taken, shape.columns, left, room) else continue
+    for left in 0..=sheet.room.width - shape.columns.size {
+      spot = slide(sheet.taken, shape.columns, left, sheet.room) else continue
       if best is not some((_, rival)) or spot.cost < rival.cost { best = (at, spot) }
     }
   }
