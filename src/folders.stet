@@ -14,19 +14,48 @@ fn is_page_name(name: Str) -> Bool {
 // An earlier puzzle's pages all go before any new one is saved, since a sheet that was left over
 // would add shards that fit nothing.
 pub fn save(folder: Path, all: [Page], may_replace: Bool) {
+  require all.all(page => is_page_name(page.name))  // Otherwise the next run would overlook it.
+
+  // `save_new` never replaces a file, so a file can only be lost by `remove`.
+  claim never uses files except [files.read, io.make_folders, io.lock, io.remove, io.save_new]
   claim if not may_replace { io.remove never called }
-  claim never uses files except [files.read, io.make_folders, io.lock, io.remove, io.save]
+  claim before io.remove(removed, _) {
+    any io.list_names(_) returned names {
+      any name in names { is_page_name(name) and removed == path_in(folder, name) }
+    }
+  }
+
+  // The folder is looked through once it's locked, and no page that was found is still there when
+  // the first new one is saved.
+  claim before io.list_names(listed) { listed == folder and io.lock returned _ }
+  claim before io.save_new(_, _, _) {
+    last io.list_names returned names and every name in names {
+      if is_page_name(name) {
+        any io.remove(removed, _) returned _ { removed == path_in(folder, name) }
+      }
+    }
+  }
+
+  claim if succeeds {
+    every page in all {
+      any io.save_new(path, contents, _) returned _ {
+        path == path_in(folder, page.name) and contents == page.svg.bytes
+      }
+    }
+  }
 
   io.make_folders(folder)
   _lock = io.lock("{folder}/")
   for name in io.list_names(folder) {
     if not is_page_name(name) { continue }
     if not may_replace { fail InUse {} }
-    io.remove("{folder}/{name}")
+    io.remove(path_in(folder, name))
   }
 
-  for page in all { io.save("{folder}/{page.name}", page.svg) }
+  for page in all { io.save_new(path_in(folder, page.name), page.svg) }
 }
+
+fn path_in(folder: Path, name: Str) -> Path { "{folder}/{name}" }
 
 test is_page_name {
   "mat.svg"          => true

@@ -25,6 +25,16 @@ Options is cli.Cli {
   seed as "--seed N"
 }
 
+// A run saves one puzzle, in the folder that was named, and only replaces another if it was asked
+// to.
+claim never uses files except [folders.save]
+
+claim before folders.save(folder, _, may_replace) {
+  not folders.save called and any cli.read<Options>(_, _, _, _, _) returned options {
+    folder == options.folder.path() and may_replace == options.replace
+  }
+}
+
 // The options that make the same puzzle again.
 fn Options.recipe(self, seed: Int) -> Text {
   glaze = if @one_glaze { " --one-glaze" } else { "" }

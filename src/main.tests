@@ -6,6 +6,14 @@ fn with_tool(scene: fn()) {
 }
 
 const small: Str = "--plates 2 --shards 4"
+const tiny: Str = "--plates 2 --shards 3"
+
+// The contents of each page in out/.
+fn pages_in_folder() -> List<Text> {
+  var names: List<Text> = ["mat.svg"]
+  for number in 1..=12 { names += ["sheet-{number}.svg", "key-{number}.svg"] }
+  names.filter_map(name => read_file("out/{name}"))
+}
 
 test "it saves a puzzle, and lists the pages" with scenarios {
   with_tool(() => {
@@ -69,6 +77,31 @@ test "replacing removes all of the earlier pages, and nothing else" with scenari
 
 test "two runs into one folder act as if one came after the other" with scenarios {
   set_time_limit(120s)
-  options = "out --plates 2 --shards 3 {each("", "--replace")}"
+  options = "out {tiny} {each("", "--replace")}"
   with_tool(() => check_concurrent("{options} --seed 1", "{options} --seed 2"))
+}
+
+test "any one page of an earlier puzzle is enough to refuse the folder" with scenarios {
+  page = each("mat.svg", "sheet-1.svg", "sheet-12.svg", "key-2.svg", "key-8.svg")
+  scenarios.run(main, autostart: false, files: [("out/{page}", "earlier")], () => {
+    expect run_command("out {tiny} --seed 1").exit_code == 1
+    expect pages_in_folder() == ["earlier"]
+  })
+}
+
+test "a run that's cut short never leaves pages of two puzzles" with scenarios {
+  set_time_limit(120s)
+  earlier = ["key-1.svg", "key-3.svg", "mat.svg", "sheet-1.svg", "sheet-3.svg"]
+  with_tool(() => {
+    for name in earlier { write_file("out/{name}", "earlier") }
+    var exit_code = -1
+    simulate(() => {
+      exit_code = run_command("out {tiny} --seed 1 --replace").exit_code
+    })
+
+    left = pages_in_folder()
+    is_new = left.map(svg => svg.contains("--seed 1 ") and svg.ends_with("</svg>\n"))
+    expect left.all(svg => svg == "earlier") or not is_new.has(false)
+    if exit_code == 0 { expect is_new == [true, true, true, true, true] }
+  })
 }
