@@ -1,0 +1,207 @@
+#!/usr/bin/env python3
+"""Runs the built program, has a browser draw its pages, and checks what a child would see.
+
+restore.py checks the outlines in the files. This checks that there's ink where they say.
+"""
+import cmath
+import collections
+import glob
+import math
+import os
+import subprocess
+import sys
+import xml.etree.ElementTree as xml
+
+sys.dont_write_bytecode = True
+import browser
+from restore import corners, distance, edges, is_inside, moved
+
+PAPERS = {"a4": (210, 297), "letter": (215.9, 279.4)}
+WHITE = (255, 255, 255)
+
+# `bare` is the page drawn again with nothing on top of the plate's painting.
+Key = collections.namedtuple("Key", "page seen bare")
+
+
+def is_black(color):
+    return max(color) < 70
+
+
+def is_red(color):
+    return color[0] > 180 and max(color[1:]) < 60
+
+
+def is_same(a, b):
+    return all(abs(x - y) <= 8 for x, y in zip(a, b))
+
+
+def grid(low, high, step):
+    for row in range(math.ceil((high.imag - low.imag) / step)):
+        for column in range(math.ceil((high.real - low.real) / step)):
+            yield low + complex(column, row) * step
+
+
+def along(outline):
+    for a, b in edges(outline):
+        steps = math.ceil(abs(b - a))
+        yield from (a + (b - a) * i / steps for i in range(steps))
+
+
+def around(radius, count=720):
+    return [cmath.rect(radius, math.tau * i / count) for i in range(count)]
+
+
+def is_on_line(seen, place, is_ink):
+    """A pixel that a thin line only partly covers is paler, so this tries those beside it too."""
+    return any(is_ink(seen.at(place + nudge)) for nudge in around(0.1, 4))
+
+
+def well_inside(outline):
+    """Returns places on a shard that are clear of the lines around it."""
+    xs, ys = [p.real for p in outline], [p.imag for p in outline]
+    places = grid(complex(min(xs), min(ys)) + 0.123j, complex(max(xs), max(ys)), 2)
+    lines = edges(outline)
+    return [p for p in places if is_inside(p, outline) and distance(p, lines) > 1.5]
+
+
+def words(page):
+    return [text.text for text in page.findall(".//{*}text[@x]")]
+
+
+def check_words(page, seen):
+    """Each line of text shows, and nothing reaches the border that a printer can't print."""
+    for text in page.findall(".//{*}text[@x]"):
+        start = complex(float(text.get("x")), float(text.get("y")))
+        inked = sum(max(seen.at(p)) < 170 for p in grid(start - 2j, start + 20, 0.2))
+        assert inked > 80, f"can't read: {text.text}"
+    for place in grid(0j, 2 * seen.center, 0.5):
+        if not (9 < place.real < seen.width - 9 and 9 < place.imag < seen.height - 9):
+            assert seen.at(place) == WHITE, f"there's ink in the margin at {place}"
+
+
+def check_tag(seen, center, scale, is_ground):
+    """A number stands out on its disc, with a line under it to say which way is up."""
+    disc = [center + p for p in around(2.9 * scale, 12) if abs(p.imag) > 1]
+    assert all(is_ground(seen.at(place)) for place in disc), "a number's disc is the wrong color"
+
+    def inked(low, high):
+        places = list(grid(center + low * scale, center + high * scale, 0.1))
+        return sum(abs(seen.at(p)[1] - seen.at(disc[0])[1]) > 80 for p in places) / len(places)
+
+    assert 0.05 < inked(-1.5 - 1.2j, 1.5 + 0.9j) < 0.6, "a number can't be read"
+    assert inked(-1 + 1.4j, 1 + 2j) > 0.2 > inked(-1 - 2j, 1 - 1.4j), "a number isn't upright"
+
+
+def check_painting(seen, on_page, places, bare):
+    """The decoration at these places on a plate is what's seen where `on_page` puts them."""
+    compared = 0
+    for place in places:
+        color = bare.at(bare.center + place)
+        if all(bare.at(bare.center + place + p) == color for p in around(0.2, 4) + around(0.4, 8)):
+            assert is_same(seen.at(on_page(place)), color), f"the decoration differs at {place}"
+            compared += 1
+    return compared
+
+
+def check_key(key):
+    """The plate is in the middle of the page, at full size and face up."""
+    seen, center = key.seen, key.seen.center
+    tags = [moved(tag, 0) for tag in key.page.findall(".//*[@class='tag']")]
+    gaps = list(map(corners, key.page.find(".//*[@class='withheld']")))
+    for outline in list(map(corners, key.page.find(".//*[@class='printed']"))) + gaps:
+        [tag] = [tag for tag in tags if is_inside(tag, outline)]
+        places = [p for p in well_inside(outline) if abs(p - tag) > 5.5]
+        if outline in gaps:
+            for place in along(outline):
+                assert is_on_line(seen, center + place, is_red), "the gap isn't outlined in red"
+            assert all(min(seen.at(center + p)) > 180 for p in places), "the gap isn't faded"
+            check_tag(seen, center + tag, 1.4, is_red)
+            continue
+
+        for place in along(outline):
+            if all(distance(place, edges(gap)) > 1 for gap in gaps):
+                assert is_on_line(seen, center + place, is_black), f"no crack is drawn at {place}"
+        check_painting(seen, lambda p: center + p, places, key.bare)
+        check_tag(seen, center + tag, 1.4, is_black)
+
+    assert all(key.bare.at(center + p) != WHITE for p in around(84.6)), "a plate is too small"
+    assert all(seen.at(center + p) == WHITE for p in around(86)), "a plate is too large"
+
+
+def check_sheet(page, seen, keys):
+    """Each shard has a line to cut along, with the key's decoration inside it and none outside."""
+    room, placed, compared = page.find("{*}g"), [], 0
+    for group, tag in room:
+        def on_page(place):
+            return moved(room, moved(group, place))
+
+        outline, tag_center = corners(group[-1]), moved(room, moved(tag, 0))
+        for place in map(on_page, along(outline)):
+            assert is_on_line(seen, place, is_black), f"there's no line to cut along at {place}"
+        places = [p for p in well_inside(outline) if abs(on_page(p) - tag_center) > 4]
+        compared += check_painting(seen, on_page, places, keys[group[1][0].get("href")].bare)
+        check_tag(seen, tag_center, 1, lambda color: color == WHITE)
+        placed.append(tuple(map(on_page, outline)))
+
+    assert compared > 10 * len(placed)
+    for place in grid(24j, complex(seen.width, seen.height - 15), 2):
+        if seen.at(place) != WHITE:
+            assert any(
+                is_inside(place, outline) or distance(place, edges(outline)) < 0.6
+                for outline in placed
+            ), f"there's ink outside the shards at {place}"
+
+
+def check_mat(page, seen, plate_count):
+    """A rebuilt plate just fills the ring."""
+    between_words = grid(52j, complex(seen.width, seen.height - 32), 0.25)
+    ink = [place for place in between_words if max(seen.at(place)) < 200]
+    assert ink, "the mat has no ring"
+    xs, ys = [p.real for p in ink], [p.imag for p in ink]
+    center = complex(min(xs) + max(xs), min(ys) + max(ys)) / 2
+    assert all(abs(abs(p - center) - 85) < 0.6 for p in ink), "the ring isn't 170 mm across"
+    assert len({int(math.degrees(cmath.phase(p - center)) // 5) for p in ink}) >= 72
+    assert any(f"from {plate_count} plates" in line for line in words(page))
+
+
+def without_overlay(name):
+    page = xml.parse(name)
+    del page.find("{*}g")[1:]
+    page.write(f"{name}.bare")
+    return f"{name}.bare"
+
+
+def check(seed, plate_count, printed_each, paper, *more):
+    folder = f"puzzle-{seed}"
+    options = f"--seed {seed} --plates {plate_count} --shards {printed_each} --paper {paper}"
+    print(options, *more, flush=True)
+    command = [os.environ["PROGRAM"], folder, *options.split(), *more]
+    subprocess.run(command, check=True, stdout=subprocess.DEVNULL)
+
+    names = sorted(glob.glob(f"{folder}/*.svg"))
+    key_names = [name for name in names if "/key-" in name]
+    drawn = names + [without_overlay(name) for name in key_names]
+    prints = dict(zip(drawn, browser.draw(drawn, *PAPERS[paper])))
+    pages = {name: xml.parse(name).getroot() for name in names}
+    keys = {}
+    for name in key_names:
+        plate = pages[name].find("{*}g/{*}use").get("href")
+        keys[plate] = Key(pages[name], prints[name], prints[f"{name}.bare"])
+
+    for name, page in pages.items():
+        check_words(page, prints[name])
+        if "/sheet-" in name:
+            check_sheet(page, prints[name], keys)
+    for key in keys.values():
+        check_key(key)
+    check_mat(pages[f"{folder}/mat.svg"], prints[f"{folder}/mat.svg"], plate_count)
+
+
+if __name__ == "__main__":
+    if not browser.CHROMIUM:
+        with open(os.environ["SKIP_FILE"], "w") as reason:
+            reason.write("Chromium isn't installed")
+        sys.exit()
+
+    check(1, 8, 4, "a4")  # This has every glaze and every picture.
+    check(2, 2, 16, "letter", "--one-glaze")
