@@ -19,3 +19,9 @@ test "a dark band's pattern is pale" {
   expect Band { ..band(:teeth), is_dark: true }.color(:strong, :blue) == Glaze.blue.ground
   expect band(:teeth).color(:strong, :blue) == Glaze.blue.main
 }
+
+// With one glaze, the patterns are all that tell two plates' outer shards apart.
+test "no two patterns are drawn alike" {
+  drawn = Pattern.all.map(pattern => "{tile(pattern)}")
+  expect Set.of(drawn).size == Pattern.all.size
+}

@@ -5,7 +5,9 @@ restore.py checks the outlines in the files. This checks that there's ink where 
 """
 import cmath
 import collections
+import colorsys
 import glob
+import itertools
 import math
 import os
 import subprocess
@@ -14,10 +16,16 @@ import xml.etree.ElementTree as xml
 
 sys.dont_write_bytecode = True
 import browser
-from restore import corners, distance, edges, is_inside, moved
+from restore import corners, distance, edges, is_inside, moved, number
 
 PAPERS = {"a4": (210, 297), "letter": (215.9, 279.4)}
 WHITE = (255, 255, 255)
+
+# What people call a color, by the hue in degrees at which the name ends.
+HUES = [
+    (12, "red"), (36, "terracotta"), (62, "yellow"), (155, "green"), (195, "turquoise"),
+    (250, "blue"), (310, "purple"), (335, "pink"), (360, "red"),
+]
 
 # `bare` is the page drawn again with nothing on top of the plate's painting.
 Key = collections.namedtuple("Key", "page seen bare")
@@ -84,12 +92,15 @@ def check_tag(seen, center, scale, is_ground):
     disc = [center + p for p in around(2.9 * scale, 12) if abs(p.imag) > 1]
     assert all(is_ground(seen.at(place)) for place in disc), "a number's disc is the wrong color"
 
-    def inked(low, high):
-        places = list(grid(center + low * scale, center + high * scale, 0.1))
-        return sum(abs(seen.at(p)[1] - seen.at(disc[0])[1]) > 80 for p in places) / len(places)
+    def inked(low, high, contrast):
+        colors = [seen.at(p) for p in grid(center + low * scale, center + high * scale, 0.1)]
+        return sum(abs(color[1] - seen.at(disc[0])[1]) > contrast for color in colors) / len(colors)
 
-    assert 0.05 < inked(-1.5 - 1.2j, 1.5 + 0.9j) < 0.6, "a number can't be read"
-    assert inked(-1 + 1.4j, 1 + 2j) > 0.2 > inked(-1 - 2j, 1 - 1.4j), "a number isn't upright"
+    assert 0.05 < inked(-1.5 - 1.2j, 1.5 + 0.9j, 80) < 0.6, "a number can't be read"
+
+    # Chromium can draw this hairline pale when it's exactly centered on a row of pixels.
+    below, above = inked(-1 + 1.4j, 1 + 2j, 20), inked(-1 - 2.2j, 1 - 1.6j, 20)
+    assert below > 0.2 and above == 0, "a number isn't upright"
 
 
 def check_painting(seen, on_page, places, bare):
@@ -164,6 +175,96 @@ def check_mat(page, seen, plate_count):
     assert any(f"from {plate_count} plates" in line for line in words(page))
 
 
+def palette(bare):
+    """Returns the plate's background, its main color and its accent, which all show near the rim."""
+    return [bare.at(bare.center + radius) for radius in (82.2, 81, 84)]
+
+
+def check_bands(bare):
+    """Three bands have a pattern all the way around. Returns the radius that they leave inside."""
+    def colors(radius):
+        return [bare.at(bare.center + place) for place in around(radius)]
+
+    wash = palette(bare)[0]
+    radii = [step / 4 for step in range(4 * 30, 4 * 82)]
+    runs = itertools.groupby(radii, lambda radius: colors(radius).count(wash) < 20)
+    painted = [list(run) for is_painted, run in runs if is_painted]
+    bands = [run for run in painted if run[-1] - run[0] > 8]
+    assert len(bands) == 3, f"a plate has {len(bands)} bands"
+    for band in bands:
+        rings = [colors(radius) for radius in band[4:-4]]
+        for start in range(0, 720, 30):
+            arcs = [ring[start:start + 30] for ring in rings]
+            plain = sum(all(is_same(arc[0], color) for color in arc) for arc in arcs)
+            assert plain < len(arcs) / 2, "a band has no pattern"
+    return round(bands[0][0])
+
+
+def color_name(color):
+    if max(color) - min(color) < 22:
+        return "gray"
+    hue = 360 * colorsys.rgb_to_hsv(*color)[0]
+    return next(name for end, name in HUES if hue < end)
+
+
+def sketch(bare, radius):
+    """Returns the picture within this radius, drawn as in sketches.txt."""
+    marks = dict(zip(palette(bare) + [WHITE], " #+."))
+
+    def mark(place):
+        color = bare.at(bare.center + place * radius)
+        return marks[min(marks, key=lambda each: math.dist(each, color))] if abs(place) < 1 else " "
+
+    def cell(column, row):
+        corner = complex(column / 24 - 1, row / 12 - 1)
+        seen = [mark(corner + complex(x / 72, y / 72)) for x in range(3) for y in range(6)]
+        return max(" #+.", key=seen.count)
+
+    return ["".join(cell(column, row) for column in range(48)) for row in range(24)]
+
+
+def picture_name(bare, radius):
+    """Returns the name of the one sketch that the picture agrees with."""
+    with open(os.path.join(os.path.dirname(__file__), "sketches.txt")) as file:
+        _, *sketches = file.read().split("\n== ")
+
+    seen, names = sketch(bare, radius), []
+    for name, *rows in map(str.splitlines, sketches):
+        pairs = zip("".join(seen), "".join(row.ljust(48) for row in rows))
+        alike = [a == b for a, b in pairs if a + b != "  "]
+        if sum(alike) > 0.8 * len(alike):
+            names.append(name)
+    assert len(names) == 1, "\n".join([f"this picture looks like {names}:"] + seen)
+    return names[0]
+
+
+def plate_name(bare):
+    """Names a plate by how it looks, as in "blue fish"."""
+    wash, main, _ = palette(bare)
+    assert color_name(wash) == color_name(main), "a plate isn't plainly of one color"
+    return f"{color_name(main)} {picture_name(bare, check_bands(bare) - 2)}"
+
+
+def check_answer(keys, is_one_glaze):
+    """Every page of the key names the plate that's drawn with a gap, and the number in that gap."""
+    names = [plate_name(key.bare) for key in keys]
+    assert len({name.split()[0] for name in names}) == (1 if is_one_glaze else len(keys))
+    assert len({name.split()[1] for name in names}) == len(keys)
+
+    [(incomplete, missing)] = [
+        (name, number(tag))
+        for name, key in zip(names, keys)
+        for tag in key.page.findall(".//*[@class='tag']")
+        if is_red(key.seen.at(key.seen.center + moved(tag, 0) - 4j))
+    ]
+    answer = f"The {incomplete} plate is missing shard {missing}"
+    for at, (name, key) in enumerate(zip(names, keys)):
+        assert words(key.page)[:2] == [
+            f"Key {at + 1} of {len(keys)}: the {name} plate",
+            f"{answer}, outlined in red." if name == incomplete else f"Complete. {answer}.",
+        ], f"the {name} plate's page says {words(key.page)}"
+
+
 def without_overlay(name):
     page = xml.parse(name)
     del page.find("{*}g")[1:]
@@ -194,6 +295,7 @@ def check(seed, plate_count, printed_each, paper, *more):
             check_sheet(page, prints[name], keys)
     for key in keys.values():
         check_key(key)
+    check_answer(list(keys.values()), "--one-glaze" in more)
     check_mat(pages[f"{folder}/mat.svg"], prints[f"{folder}/mat.svg"], plate_count)
 
 
