@@ -17,7 +17,9 @@ const tries_per_shard = 60
 // Returns a plate in exactly `count` shards, or none if this try ran out of room for cracks.
 pub fn break_plate(edit rng: Rng, count: Size) -> Plate? {
   claim if result is some(plate) {
-    plate.shards.size == count and every shard in plate.shards { not is_sliver(shard) }
+    plate.rim == Plate.round().rim
+      and plate.shards.size == count
+      and every shard in plate.shards { not is_sliver(shard) }
   }
 
   impact = Point.nearest(geometry.direction(tau * rng.float()) * (8.0 + 30.0 * rng.float()))

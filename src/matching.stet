@@ -37,6 +37,8 @@ pub fn has_look_alikes(all: [Plate]) -> Bool {
 // Redraws each crack that looks like an earlier one, on this plate or on the others. Returns false
 // if one of them has no room for a new shape.
 pub fn make_distinct(edit rng: Rng, edit plate: Plate, others: [Plate]) -> Bool {
+  claim plate.rim == (old plate).rim and plate.shards.size == (old plate).shards.size
+
   var seen = shapes_of_cracks(others)
 
   // Redrawing a crack leaves its ends where they are, so the rest of this list stays valid.

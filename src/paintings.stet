@@ -13,6 +13,11 @@ pub data Painting { glaze: Glaze, picture: Picture, bands: List<Band> }
 // No two plates have the same picture, or the same pattern in the same band, so their shards can be
 // sorted even if they share a glaze.
 pub fn choose(edit rng: Rng, count: PlateCount, one_glaze: Bool) -> List<Painting> {
+  claim result.size == count
+  claim every i, painting in result {
+    every j in 0..i { painting.picture != result[j].picture }
+  }
+
   glazes_in_turn = rng.sample(Glaze.all, count)
   pictures_in_turn = rng.sample(Picture.all, count)
   patterns = rng.sample(Pattern.all, Pattern.all.size)

@@ -16,6 +16,7 @@ pub type Plate { pub readonly rim: List<Edge>, pub readonly shards: List<List<Ed
   }
   // No shard is inside out or crosses itself, so none can cancel another in that sum.
   claim every shard in @shards { is_one_piece(shard) }
+  claim every method { @rim == old @rim }
 
 // A stretch that two shards share, from one junction, or the rim, to the next. The path is part of
 // the outline of `shard`, and runs the other way in that of `neighbor`.
@@ -79,6 +80,7 @@ pub fn Plate.merge(edit self, crack: Crack) -> Bool {
 // would leave either of its shards.
 pub fn Plate.redraw(edit self, crack: Crack, path: [Edge]) -> Bool {
   require crack.shard < crack.neighbor < @shards.size
+  claim @shards.size == (old @shards).size
 
   near = (without(@shards[crack.shard], crack.path) else return false) + path
   far = (without(@shards[crack.neighbor], backward(crack.path)) else return false) + backward(path)

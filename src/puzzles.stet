@@ -50,6 +50,13 @@ fn is_fair(all: [Plate]) -> Bool {
 // Each plate has `printed_each` printed shards, so counting them doesn't give the answer away. The
 // incomplete plate is broken into one more.
 pub fn make(edit rng: Rng, plate_count: PlateCount, printed_each: ShardCount) -> Puzzle {
+  claim if succeeds {
+    result.plates.size == plate_count and every at, plate in result.plates {
+      plate.rim == Plate.round().rim
+        and plate.shards.size == printed_each + if at == result.withheld.plate { 1 } else { 0 }
+    }
+  }
+
   incomplete = rng.below(plate_count)
   withheld = Piece { plate: incomplete, shard: rng.below(printed_each + 1) }
 
@@ -60,12 +67,15 @@ pub fn make(edit rng: Rng, plate_count: PlateCount, printed_each: ShardCount) ->
   }
 
   if not is_fair(all) { panic("a sliver or a pair of matching cracks got through") }
-  if withheld.shard >= all[incomplete].shards.size { panic("a plate has too few shards") }
   printed = mix(edit rng, all, withheld)
   Puzzle { plates: all, printed, withheld }
 }
 
 fn next_plate(edit rng: Rng, shard_count: Size, earlier: [Plate]) -> Plate {
+  claim if succeeds {
+    result.rim == Plate.round().rim and result.shards.size == shard_count
+  }
+
   for _ in 0..tries_per_plate {
     var plate = cracking.break_plate(edit rng, shard_count) else continue
     if matching.make_distinct(edit rng, edit plate, earlier) { return plate }
