@@ -26,6 +26,11 @@ fn shapes_of_cracks(all: [Plate]) -> List<Shape> {
 }
 
 pub fn has_look_alikes(all: [Plate]) -> Bool {
+  // No pair is skipped, whether it's on one plate or on two.
+  claim result == any i, shape in shapes_of_cracks(all) {
+    any j in 0..i { look_alike(shape, shapes_of_cracks(all)[j]) }
+  }
+
   shapes = shapes_of_cracks(all)
   for i, shape in shapes {
     if shapes[..i].any(earlier => look_alike(shape, earlier)) { return true }
