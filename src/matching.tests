@@ -1,13 +1,8 @@
 import vectors { vec2 }
 import ./geometry { Edge, Point }
-import ./shapes { at, path, polygon }
+import ./shapes { at, fine_path, path, polygon }
 
 fn confusable(a: [Edge], b: [Edge]) -> Bool { look_alike(Shape.of(a), Shape.of(b)) }
-
-// The coordinates are in hundredths of a millimeter.
-fn fine_path(places: [(Int, Int)]) -> List<Edge> {
-  geometry.path_through(places.map(((x, y)) => Point { x, y }))
-}
 
 fn zigzag() -> List<Edge> { path([(0, 0), (8, 5), (16, -2), (30, 0)]) }
 

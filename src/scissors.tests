@@ -1,23 +1,24 @@
-import ./shapes { box, polygon }
+import ./shapes { box, fine_polygon, polygon }
 
 test "a strip is a sliver below 14 mm, however long it is" {
   length = each(20, 160)
   expect is_sliver(box(length, 13))
+  expect is_sliver(fine_polygon([(0, 0), (100 * length, 0), (100 * length, 1399), (0, 1399)]))
   expect not is_sliver(box(length, 14))
 }
 
 test "a point is too sharp below 30 degrees" {
-  expect is_sliver(polygon([(0, 0), (100, 0), (100, 57)]))
-  expect not is_sliver(polygon([(0, 0), (100, 0), (100, 58)]))
+  height = each(5700, 5773, 5774, 5800)  // The tangent of 30 degrees is 0.57735.
+  expect is_sliver(fine_polygon([(0, 0), (10000, 0), (10000, height)])) == (height <= 5773)
 }
 
 fn hourglass(waist: Int) -> List<Edge> {
-  polygon([(0, 0), (60, 0), (30 + waist, 40), (60, 80), (0, 80), (30, 40)])
+  fine_polygon([(0, 0), (6000, 0), (3000 + waist, 4000), (6000, 8000), (0, 8000), (3000, 4000)])
 }
 
 test "two roomy halves make a sliver if their neck is under 6 mm" {
-  expect is_sliver(hourglass(5))
-  expect not is_sliver(hourglass(7))
+  waist = each(500, 599, 600, 700)
+  expect is_sliver(hourglass(waist)) == (waist < 600)
 }
 
 test "a thin tail or a thin inlet spoils a roomy shard" {

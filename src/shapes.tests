@@ -1,4 +1,4 @@
-// Shapes for tests, in whole millimeters.
+// Shapes for tests, in whole millimeters, or in hundredths if they're `fine`.
 import vectors { vec2 }
 import ./geometry { Edge, Point }
 
@@ -14,4 +14,12 @@ pub fn polygon(corners: [(Int, Int)]) -> List<Edge> {
 
 pub fn box(width: Int, height: Int) -> List<Edge> {
   polygon([(0, 0), (width, 0), (width, height), (0, height)])
+}
+
+pub fn fine_path(corners: [(Int, Int)]) -> List<Edge> {
+  geometry.path_through(corners.map(((x, y)) => Point { x, y }))
+}
+
+pub fn fine_polygon(corners: [(Int, Int)]) -> List<Edge> {
+  geometry.outline_through(corners.map(((x, y)) => Point { x, y }))
 }

@@ -19,11 +19,12 @@ def corners(polygon):
 
 
 def moved(group, place):
-    """Applies a group's translation and rotation."""
-    transform = group.get("transform")
-    x, y = re.search(r"translate\((\S+) (\S+?)\)", transform).groups()
-    degrees = re.search(r"rotate\((\S+?)\)", transform)
-    turn = cmath.rect(1, math.radians(float(degrees[1]))) if degrees else 1
+    """Applies a group's transform. Nothing may be flipped, and only a number's tag may be scaled."""
+    steps = r"translate\((\S+) (\S+)\)(?: rotate\((\S+)\))?(?: scale\(([\d.]+)\))?"
+    match = re.fullmatch(steps, group.get("transform"))
+    assert match and (not match[4] or group.get("class") == "tag"), group.get("transform")
+    x, y, degrees, scale = match.groups()
+    turn = cmath.rect(float(scale or 1), math.radians(float(degrees or 0)))
     return place * turn + complex(float(x), float(y))
 
 
