@@ -20,10 +20,13 @@ The spec gives no measurements. These are guesses, and nobody has tried them wit
 - Every plate has the same number of printed shards. The incomplete one is broken into one more.
 - Numbers follow the mixed order, and the withheld shard has the last.
 - A printed shard is turned by at least 20°, and its number is upright on the sheet.
+- On a sheet, shards are at least 3 mm apart, and at least 1 mm inside the margins.
 - A crack's ends are at least 14 mm apart.
+- A crack that only just escapes matching another may be redrawn too.
+- Two sides of a shard only make a neck where they're at least 24 mm apart along its outline. Otherwise the tip of every point would be one.
 - A notch or an inlet that's too narrow makes a sliver, just as a point or a neck does.
 - A sliver is merged into the smallest neighbor with which it can be cut out. If there's none, the crack that made it is dropped.
 - If a matching crack has no room for a new shape, its plate is broken afresh.
 - There are at most 8 plates because each has its own picture, and at most 16 printed shards of each because shorter cracks run out of distinct shapes.
-- A folder that has mat.svg, sheet-N.svg or key-N.svg is refused. `--replace` removes those files first, so a run that's cut short can leave a puzzle with pages missing.
+- A folder that has mat.svg, sheet-N.svg or key-N.svg is refused. `--replace` removes those files first, so a run that's cut short can leave a puzzle with pages missing. No file is ever saved over.
 - What the command prints doesn't give the answer.
