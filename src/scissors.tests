@@ -47,3 +47,17 @@ test "the roomiest spot of a hollow shape is on the paper, not in the hollow" {
   expect geometry.contains(hook, Point.nearest(spot.center))
   expect 10.0 <= spot.radius <= 11.8
 }
+
+// This is the end of a shard that was once printed. Its tab hangs by 0.25 mm of paper.
+test "a small tab on a thin neck spoils a roomy shard" {
+  expect is_sliver(fine_polygon([
+    (-1444, 7023),
+    (-1746, 6930),
+    (-1853, 6332),
+    (-2461, 6423),
+    (-4000, 3000),
+    (0, 3000),
+    (-1103, 5984),
+    (-1816, 6400),
+  ]))
+}
