@@ -1,4 +1,5 @@
-import ./shapes { box, fine_polygon, polygon }
+import random
+import ./shapes { box, fine_path, fine_polygon, polygon }
 
 test "a strip is a sliver below 14 mm, however long it is" {
   length = each(20, 160)
@@ -60,4 +61,50 @@ test "a small tab on a thin neck spoils a roomy shard" {
     (-1103, 5984),
     (-1816, 6400),
   ]))
+}
+
+// The least room that any two places on a path leave between them, as a share of what scissors
+// need: 6 mm, or a quarter of the way along the path if that's less. It tries pairs one by one.
+fn tightest(path: [Edge]) -> F64 {
+  var places = List<(Vector, F64)>(), walked = 0.0, least = F64.infinity()
+  for edge in path {
+    steps = (edge.length() / 0.1).ceil().to_int() else panic("an edge is finite")
+    for step in 0..steps {
+      share = F64(step) / F64(steps)
+      places.push((edge.from.mm() + edge.span() * share, walked + edge.length() * share))
+    }
+
+    walked += edge.length()
+  }
+
+  for i, (place, far) in places {
+    for (other, near) in places[..i] {
+      least = min(least, (place - other).length() / min(6.0, (far - near) / 4.0))
+    }
+  }
+
+  least
+}
+
+// A roomy box has a tab or an inlet in one side, whose corners fan out from the middle of its
+// mouth.
+test "however small a tab or an inlet is, it spoils a shard just when it's too narrow" (seed: u32) {
+  var rng = random.new(seed)
+  for _ in 0..10 {
+    (mouth, reach) = (rng.between(5, 300), rng.between(200, 1200))
+    way = if rng.chance(0.5) { 1 } else { -1 }
+    bends = List.filled_by(rng.between(1, 4), _ => {
+      (rng.between(-reach / 2, reach / 2), rng.between(reach / 2, reach))
+    })
+
+    fan = bends.sorted_by(((x, y)) => F64(x) / F64(y)).map(((x, y)) => (x, way * y))
+    side = [(-1500, 0), (-mouth, 0)] + fan + [(mouth, 0), (1500, 0)]
+    outline = fine_polygon(side + [(1500, 3400), (-1500, 3400)])
+    if not geometry.is_one_piece(outline) { continue }
+
+    shard = geometry.starting_at(outline, rng.below(outline.size))
+    room = tightest(fine_path(side))
+    if room < 0.998 { expect is_sliver(shard) }
+    if room > 1.05 { expect not is_sliver(shard) }  // A point of 30 degrees has 1.035.
+  }
 }

@@ -122,8 +122,8 @@ def check_scissors(outline):
         places += [(a + (b - a) * i / steps, walked + abs(b - a) * i / steps) for i in range(steps)]
         walked += abs(b - a)
     for (p, to_p), (q, to_q) in itertools.combinations(places, 2):
-        if 24 < to_q - to_p < walked - 24:
-            assert abs(p - q) > 5.99, f"a neck is {abs(p - q):.2f} mm wide"
+        around = min(to_q - to_p, walked - (to_q - to_p))
+        assert abs(p - q) > min(6, around / 4) - 0.01, f"a neck is {abs(p - q):.2f} mm wide"
 
 
 def cracks(outlines):
