@@ -23,7 +23,7 @@ The spec gives no measurements. These are guesses, and nobody has tried them wit
 - On a sheet, shards are at least 3 mm apart, and at least 1 mm inside the margins.
 - A crack's ends are at least 14 mm apart.
 - A crack that only just escapes matching another may be redrawn too.
-- Two sides of a shard only make a neck where they're at least 24 mm apart along its outline. Otherwise the tip of every point would be one.
+- Two places that are less than 24 mm apart along a shard's outline need a quarter of that distance between them, and not the full 6 mm. Otherwise the tip of every point would be a neck.
 - A notch or an inlet that's too narrow makes a sliver, just as a point or a neck does.
 - A sliver is merged into the smallest neighbor with which it can be cut out. If there's none, the crack that made it is dropped.
 - If a matching crack has no room for a new shape, its plate is broken afresh.

@@ -44,4 +44,4 @@ The rules are numbered as in NOTES.md. The proofs don't promise that a run finds
   - the key's name for each plate fits its color, and its picture as sketched in test/sketches.txt. If you redraw a picture, the failure prints a new sketch to put there.
 - Any plate can be the incomplete one, and the shards are mixed (2).
 - Neither two runs at once nor a run that's cut short leaves pages of two puzzles (7).
-- The search for cracks succeeds. It did for each of 400 seeds of the largest puzzle, which usually takes under a second.
+- The search for cracks succeeds. It did for each of 400 seeds of the largest puzzle, which usually takes 2 seconds and took at most 9.

@@ -6,9 +6,11 @@ const min_width = 14.0
 const min_neck = 6.0
 const min_point_degrees = 30.0
 
-// Near the tip of any point, its two sides are closer than `min_neck`. They only count as a neck if
-// they're this far apart along the outline, which is past that stretch of the sharpest point.
+// Near the tip of any point, its two sides are closer than `min_neck`. So they only need all of
+// that once they're this far apart along the outline, and before then they need a share of it,
+// which is about what the sharpest point leaves.
 const neck_detour = 24.0
+const neck_per_detour = min_neck / neck_detour
 
 pub data Circle { center: Vector, radius: F64 }
 
@@ -39,15 +41,25 @@ fn has_neck(outline: [Edge]) -> Bool {
   has_pinch(outline, starts) or narrowest_taper(outline, starts) < min_neck
 }
 
+// Whether a corner is too near some place on an edge. The worst place is the nearest one or, while
+// the room that's needed still grows with the detour, a little to one side of it.
 fn has_pinch(outline: [Edge], starts: [F64]) -> Bool {
   perimeter = starts[outline.size]
+  lean = neck_per_detour.asin().tan()
   for i, corner_edge in outline {
     corner = corner_edge.from.mm()
     for j, edge in outline {
-      nearest = edge.nearest_to(corner)
-      if (nearest - corner).length_squared() >= min_neck * min_neck { continue }
-      one_way = (starts[j] + (nearest - edge.from.mm()).length() - starts[i]).abs()
-      if min(one_way, perimeter - one_way) > neck_detour { return true }
+      if j == i or (j + 1) % outline.size == i { continue }  // The corner is on these two.
+      if (edge.nearest_to(corner) - corner).length_squared() >= min_neck * min_neck { continue }
+
+      ahead = edge.span() / edge.length()
+      height = ahead.cross(corner - edge.from.mm())
+      for way in [-lean, 0.0, lean] {
+        place = edge.nearest_to(corner + ahead * (height * way))
+        one_way = (starts[j] + (place - edge.from.mm()).length() - starts[i]).abs()
+        detour = min(one_way, perimeter - one_way)
+        if (place - corner).length() < min(min_neck, detour * neck_per_detour) { return true }
+      }
     }
   }
 

@@ -69,8 +69,11 @@ fn tightest(path: [Edge]) -> F64 {
   var places = List<(Vector, F64)>(), walked = 0.0, least = F64.infinity()
   for edge in path {
     steps = (edge.length() / 0.1).ceil().to_int() else panic("an edge is finite")
-    for step in 0..steps {
-      share = F64(step) / F64(steps)
+
+    // However short an edge is, the places at its ends show a point.
+    beside = 0.001 / edge.length()
+    between = List.filled_by(steps - 1, i => F64(i + 1) / F64(steps))
+    for share in [0.0, beside] + between + [1.0 - beside] {
       places.push((edge.from.mm() + edge.span() * share, walked + edge.length() * share))
     }
 
