@@ -105,3 +105,10 @@ test "a run that's cut short never leaves pages of two puzzles" with scenarios {
     if exit_code == 0 { expect is_new == [true, true, true, true, true] }
   })
 }
+
+test "a drawing that's only named like a page is never removed" with scenarios {
+  scenarios.run(main, autostart: false, files: [("out/key-2024.svg", "<svg>mine</svg>")], () => {
+    _ = run_command("out {tiny} --seed 1 --replace")
+    expect read_file("out/key-2024.svg") == "<svg>mine</svg>"
+  })
+}
