@@ -14,7 +14,8 @@ fn is_page_name(name: Str) -> Bool {
 // An earlier puzzle's pages all go before any new one is saved, since a sheet that was left over
 // would add shards that fit nothing.
 pub fn save(folder: Path, all: [Page], may_replace: Bool) {
-  require all.all(page => is_page_name(page.name))  // Otherwise the next run would overlook it.
+  // Otherwise the next run wouldn't know them as pages.
+  require all.all(page => is_page_name(page.name) and page.svg.contains(pages.signature))
 
   // `save_new` never replaces a file, so a file can only be lost by `remove`.
   claim never uses files except [files.read, io.make_folders, io.lock, io.remove, io.save_new]
@@ -22,6 +23,13 @@ pub fn save(folder: Path, all: [Page], may_replace: Bool) {
   claim before io.remove(removed, _) {
     any io.list_names(_) returned names {
       any name in names { is_page_name(name) and removed == path_in(folder, name) }
+    }
+  }
+
+  // Whatever a file is called, it's only removed if it was read and has a puzzle's footer.
+  claim before io.remove(removed, _) {
+    any io.read(path, _) returned contents {
+      path == removed and contents.contains(pages.signature)
     }
   }
 

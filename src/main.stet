@@ -48,7 +48,7 @@ fn make_pages(options: Options, seed: Int) -> List<Page> {
     puzzle,
     paintings: paintings.choose(edit rng, options.plates, options.one_glaze),
     paper: options.paper,
-    footer: "Sort the Broken Plates · Print at actual size · Made with {options.recipe(seed)}",
+    recipe: options.recipe(seed),
   }
 
   edition.sheets(edit rng) + [edition.mat()] + edition.key()

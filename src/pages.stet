@@ -13,11 +13,15 @@ pub table Paper | width: F64 | height: F64 {
   letter        | 215.9      | 279.4
 }
 
-// What all of a puzzle's pages are drawn from. The footer goes at the bottom of each.
-pub data Edition { puzzle: Puzzle, paintings: List<Painting>, paper: Paper, footer: Text }
+// What all of a puzzle's pages are drawn from. The recipe is the options that make it again.
+pub data Edition { puzzle: Puzzle, paintings: List<Painting>, paper: Paper, recipe: Text }
 
 // `name` is a file's name.
 pub data Page { name: Text, svg: Text }
+
+// Every page's footer starts with this, which tells it from other files. If it's reworded, pages
+// that were saved earlier can't be replaced.
+pub const signature: Str = "Sort the Broken Plates · Print at actual size"
 
 const margin = 10.0
 const header_height = 14.0
@@ -180,6 +184,7 @@ fn tag(number: Int, place: Vector, color: Str, ground: Str, scale: F64) -> Html 
 
 fn Edition.page(self, name: Str, title: Str, subtitle: Str, body: Html) -> Page {
   (width, height) = (@paper.width, @paper.height)
+  footer = "{signature} · Made with {@recipe}"
   svg: Html = """
     <svg xmlns='http://www.w3.org/2000/svg' width='{width}mm' height='{height}mm'
       viewBox='0 0 {width} {height}' font-family='sans-serif' stroke-linejoin='round'>
@@ -189,7 +194,7 @@ fn Edition.page(self, name: Str, title: Str, subtitle: Str, body: Html) -> Page 
     <text x='{margin}' y='{margin + 5.0}' font-size='6' font-weight='bold'>{title}</text>
     <text x='{margin}' y='{margin + 11.0}' font-size='4'>{subtitle}</text>
     {body}
-    <text x='{margin}' y='{height - margin}' font-size='2.6' fill='#666'>{@footer}</text>
+    <text x='{margin}' y='{height - margin}' font-size='2.6' fill='#666'>{footer}</text>
     </svg>
     """
   Page { name, svg: svg.xml() + "\n" }
