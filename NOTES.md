@@ -29,4 +29,5 @@ The spec gives no measurements. These are guesses, and nobody has tried them wit
 - If a matching crack has no room for a new shape, its plate is broken afresh.
 - There are at most 8 plates because each has its own picture, and at most 16 printed shards of each because shorter cracks run out of distinct shapes.
 - A folder that has mat.svg, sheet-N.svg or key-N.svg is refused. `--replace` removes those files first, so a run that's cut short can leave a puzzle with pages missing. No file is ever saved over.
+- If something has one of those names but not a puzzle's footer, the folder is refused even with `--replace`, and nothing is removed. A page that was edited but still has the footer counts as a page.
 - What the command prints doesn't give the answer.

@@ -27,7 +27,7 @@ The rules are numbered as in NOTES.md. The proofs don't promise that a run finds
 - **One missing shard (2).** The list of shards to print has every shard once, apart from exactly one that's withheld. Each has its own number. Every plate has as many shards in that list as was asked for, so counting them tells nothing. Drawing the list on the pages is only tested.
 - **Pictures.** No two plates are given the same picture. That they look different is only tested.
 - **Packing (5).** The packer sets aside a patch of 1 mm squares for each shard. Every patch is inside the room that it's given, and no square is in two patches. That a shard lies inside its patch isn't proved, so the sheets are measured as well. That the room is the paper less its margins is only tested.
-- **The folder (7).** No file is ever saved over. Without `--replace` none is removed, and with it only pages in the folder that was named. The folder is locked and then listed, and every page in that list is removed before the first new one is saved. If saving succeeds, every new page was written. Which names count as pages is only tested, and so is that the lock keeps two runs apart.
+- **The folder (7).** No file is ever saved over. Without `--replace` none is removed. With it, a file is only removed if it's in the folder that was named, has a page's name, and had a puzzle's footer when it was read. The folder is locked and then listed, and every page in that list is removed before the first new one is saved. If saving succeeds, every new page was written. Which names count as pages is only tested, and so is that the lock keeps two runs apart.
 
 **Checked on every run,** before anything is saved. The measuring behind these checks is only tested.
 - No shard is a sliver (3).

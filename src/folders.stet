@@ -5,6 +5,9 @@ import ./pages { Page }
 // The folder has a page of another puzzle.
 pub type InUse {}
 
+// Something in the folder is named like a page, but doesn't have a page's footer.
+pub data NotAPage { name: Text }
+
 fn is_page_name(name: Str) -> Bool {
   if name == "mat.svg" { return true }
   (kind, some(number)) = (name.strip_suffix(".svg") else return false).cut('-') else return false
@@ -54,13 +57,25 @@ pub fn save(folder: Path, all: [Page], may_replace: Bool) {
 
   io.make_folders(folder)
   _lock = io.lock("{folder}/")
-  for name in io.list_names(folder) {
+  names = io.list_names(folder)
+
+  // These are all looked at first, so that a folder that's refused is left as it was.
+  for name in names {
+    if is_page_name(name) and not has_signature(path_in(folder, name)) { fail NotAPage { name } }
+  }
+
+  for name in names {
     if not is_page_name(name) { continue }
     if not may_replace { fail InUse {} }
     io.remove(path_in(folder, name))
   }
 
   for page in all { io.save_new(path_in(folder, page.name), page.svg) }
+}
+
+// Only a plain file is read, since reading a named pipe would wait forever.
+fn has_signature(path: Path) -> Bool {
+  io.stat(path) is some(found) and found.kind is :file and io.read(path).contains(pages.signature)
 }
 
 fn path_in(folder: Path, name: Str) -> Path { "{folder}/{name}" }

@@ -66,6 +66,12 @@ fn main() -> u8 {
       folders.InUse(_) => {
         io.report(1, "broken-plates: {options.folder} already has a puzzle (see --replace)")
       }
+      folders.NotAPage(file) => {
+        io.report(
+          1,
+          "broken-plates: {file.name} in {options.folder} isn't from a puzzle, so move it or choose another folder",
+        )
+      }
       io.Error(reason) => io.report(1, "broken-plates: {reason}")
     }
   }

@@ -8,6 +8,9 @@ fn with_tool(scene: fn()) {
 const small: Str = "--plates 2 --shards 4"
 const tiny: Str = "--plates 2 --shards 3"
 
+// Stands for a page of another puzzle.
+const earlier_page: Str = "Sort the Broken Plates · Print at actual size · Made with --seed 0"
+
 // The contents of each page in out/.
 fn pages_in_folder() -> List<Text> {
   var names: List<Text> = ["mat.svg"]
@@ -83,9 +86,9 @@ test "two runs into one folder act as if one came after the other" with scenario
 
 test "any one page of an earlier puzzle is enough to refuse the folder" with scenarios {
   page = each("mat.svg", "sheet-1.svg", "sheet-12.svg", "key-2.svg", "key-8.svg")
-  scenarios.run(main, autostart: false, files: [("out/{page}", "earlier")], () => {
+  scenarios.run(main, autostart: false, files: [("out/{page}", earlier_page)], () => {
     expect run_command("out {tiny} --seed 1").exit_code == 1
-    expect pages_in_folder() == ["earlier"]
+    expect pages_in_folder() == [earlier_page]
   })
 }
 
@@ -93,7 +96,7 @@ test "a run that's cut short never leaves pages of two puzzles" with scenarios {
   set_time_limit(120s)
   earlier = ["key-1.svg", "key-3.svg", "mat.svg", "sheet-1.svg", "sheet-3.svg"]
   with_tool(() => {
-    for name in earlier { write_file("out/{name}", "earlier") }
+    for name in earlier { write_file("out/{name}", earlier_page) }
     var exit_code = -1
     simulate(() => {
       exit_code = run_command("out {tiny} --seed 1 --replace").exit_code
@@ -101,14 +104,26 @@ test "a run that's cut short never leaves pages of two puzzles" with scenarios {
 
     left = pages_in_folder()
     is_new = left.map(svg => svg.contains("--seed 1 ") and svg.ends_with("</svg>\n"))
-    expect left.all(svg => svg == "earlier") or not is_new.has(false)
+    expect left.all(svg => svg == earlier_page) or not is_new.has(false)
     if exit_code == 0 { expect is_new == [true, true, true, true, true] }
   })
 }
 
-test "a drawing that's only named like a page is never removed" with scenarios {
-  scenarios.run(main, autostart: false, files: [("out/key-2024.svg", "<svg>mine</svg>")], () => {
-    _ = run_command("out {tiny} --seed 1 --replace")
-    expect read_file("out/key-2024.svg") == "<svg>mine</svg>"
+test "something that's only named like a page is refused, and nothing is removed" with scenarios {
+  (name, path) = each(
+    ("key-2024.svg", "key-2024.svg"),
+    ("key-1.svg", "key-1.svg"),
+    ("sheet-01.svg", "sheet-01.svg"),
+    ("sheet-13.svg", "sheet-13.svg/in-a-folder"),
+  )
+  files = [("out/mat.svg", earlier_page), ("out/{path}", "<svg>mine</svg>")]
+  options = "{tiny} --seed 1 {each("", "--replace")}"
+  scenarios.run(main, autostart: false, files: files.map(x => (x.0, x.1.bytes)), () => {
+    expect run_command("out {options}") == CommandResult {
+      exit_code: 1,
+      stderr: "broken-plates: {name} in out isn't from a puzzle, so move it or choose another folder\n",
+    }
+
+    expect read_file("out/{path}") == "<svg>mine</svg>" and read_file("out/mat.svg") == earlier_page
   })
 }
