@@ -21,6 +21,13 @@ test "a plate breaks into the shards asked for, along cracks that branch" (
   expect meeting.any((point, cracks) => cracks >= 3 and point.mm().length() < 84.0)
 }
 
+// Seed 10 once gave two cracks that each ran from rim to rim.
+test "even a plate in three shards has a crack that branches" {
+  var rng = random.new(10)
+  plate = break_plate(edit rng, 3) else panic("there's room for three shards")
+  expect plate.cracks().any(crack => crack.ends().from.mm().length() < 84.0)
+}
+
 // Seed 249 once got stuck, trying again and again from an impact that was beside a junction.
 test "a plate doesn't get stuck while it has room" {
   var rng = random.new(each(240..260))
