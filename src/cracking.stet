@@ -22,6 +22,8 @@ pub fn break_plate(edit rng: Rng, count: Size) -> Plate? {
       and every shard in plate.shards { not is_sliver(shard) }
   }
 
+  claim if result is some(plate) { has_fork(plate) }
+
   impact = Point.nearest(geometry.direction(tau * rng.float()) * (8.0 + 30.0 * rng.float()))
   var plate = Plate.round()
   for _ in 0..count * tries_per_shard {
@@ -41,6 +43,12 @@ pub fn break_plate(edit rng: Rng, count: Size) -> Plate? {
   }
 
   none
+}
+
+// A crack that doesn't end at the rim ends where it meets two others.
+fn has_fork(plate: Plate) -> Bool {
+  ends = plate.cracks().flat_map(crack => [crack.ends().from, crack.ends().to])
+  ends.any(end => plate.rim.all(edge => edge.from != end))
 }
 
 fn has_short_crack(plate: Plate) -> Bool {

@@ -1,6 +1,6 @@
 import ./shapes { path, polygon }
 
-type Count = Int where 4 <= it <= 12
+type Count = Int where 3 <= it <= 12
 
 test "a plate breaks into the shards asked for, along cracks that branch" (
   seed: u32,

@@ -201,7 +201,10 @@ def check(seed, plate_count, printed_each, *more):
         check_cover(outlines)
         for outline in outlines:
             check_scissors(outline)
-        every_crack += cracks(outlines)
+        its_cracks = list(cracks(outlines))
+        ends = [end for crack in its_cracks for end in (crack[0], crack[-1])]
+        assert any(ends.count(end) >= 3 and abs(end) < 84.9 for end in ends), "no crack branches"
+        every_crack += its_cracks
 
     assert can_be_laid_together(every_crack[0], tuple(p * 1j + 5 for p in every_crack[0]))
     for a, b in itertools.combinations(every_crack, 2):
@@ -213,6 +216,7 @@ if __name__ == "__main__":
     assert not can_be_laid_together((0, 40), (0, 17j, 3.02 + 20j, 23j, 40j))
 
     check(1, 2, 3)
+    check(152, 2, 3)  # One of its plates once had no fork.
     check(2, 3, 9)
     check(3, 8, 3, "--paper", "letter")
     check(4, 4, 14, "--one-glaze")
