@@ -14,7 +14,8 @@ const stroke_length = 7.0
 
 const tries_per_shard = 60
 
-// Returns a plate in exactly `count` shards, or none if this try ran out of room for cracks.
+// Returns a plate in exactly `count` shards, whose cracks fork at least once. It's none if this try
+// ran out of room for cracks.
 pub fn break_plate(edit rng: Rng, count: Size) -> Plate? {
   claim if result is some(plate) {
     plate.rim == Plate.round().rim
@@ -38,8 +39,7 @@ pub fn break_plate(edit rng: Rng, count: Size) -> Plate? {
     var cracked = copy plate
     if not cracked.split(shard, path) { continue }
     if not merge_slivers(edit cracked) or has_short_crack(cracked) { continue }
-    if cracked.shards.size == count { return cracked }
-    plate = cracked
+    if cracked.shards.size != count { plate = cracked } else if has_fork(cracked) { return cracked }
   }
 
   none
