@@ -1,10 +1,12 @@
 # Notes
 
 ## Open questions
-The spec gives no measurements. These are guesses, and nobody has tried them with children or scissors.
+The spec gives no measurements. Those here are guesses, and nobody has tried them with children or scissors.
 
 - **How narrow is too narrow?** A shard is a sliver if a 14 mm circle doesn't fit in it, if it has a neck under 6 mm wide, or if it has a point sharper than 30°.
-- **How close is close enough to be confused?** A crack runs from one junction, or the rim, to the next. Two cracks match if one can be turned and laid on the other so that they're never more than 1.5 mm apart. Mirror images don't count, since the paper is printed on one side. Nor does a short crack that fits part of a long one.
+- **How close is close enough to be confused?** A crack runs from one junction, or the rim, to the next. Two cracks match if one can be turned and laid on the other so that they're never more than 1.5 mm apart. Mirror images don't count, since the paper is printed on one side.
+- **Should a short crack that fits part of a long one count?** Today it doesn't. In about half of the default puzzles, some shard can be laid against a wrong neighbor with their rims in line, and fits along the whole of one crack. With `--seed 1`, a 46 mm crack fits the start of an 83 mm one on the same plate. Cracks that start at the rim could be compared that way too, at the cost of more redrawing.
+- **Does a footer have to make the same puzzle in later versions?** Today it needn't, and it doesn't name a version. So a key that's made again after an upgrade may not fit the sheets, though their footers agree. The footer could carry a version, or a checksum of the puzzle.
 
 ## Rules that must always hold
 1. The printed shards and the one withheld cover every plate exactly once, with no gap and no overlap.

@@ -17,7 +17,7 @@ It takes 2 to 8 plates, and prints 3 to 16 shards of each. The folder gets these
 | mat.svg | The children's instructions, and a ring to rebuild a plate in. |
 | key-1.svg, … | Each plate assembled, with its shards numbered and the missing one in red. |
 
-Each page's footer has the options that make its puzzle again. The exit code is 2 for a wrong option, and 1 if the puzzle couldn't be made or saved. NOTES.md has the measurements that were chosen.
+Each page's footer has the options that make its puzzle again, with the same version of the program. Another version may make a different puzzle from them, so keep the key with its sheets. The exit code is 2 for a wrong option, and 1 if the puzzle couldn't be made or saved. NOTES.md has the measurements that were chosen.
 
 ## How sure it is
 The rules are numbered as in NOTES.md. The proofs don't promise that a run finds a puzzle, only what's true of one that it does find.
@@ -26,17 +26,18 @@ The rules are numbered as in NOTES.md. The proofs don't promise that a run finds
 - **Cover (1).** Cracking, merging and redrawing lose no part of a plate and double none: at every point of a 0.01 mm grid, the shards' outlines together wind around it as often as the rim does, and the rim never changes. That means "covered exactly once" as long as no outline crosses itself or is inside out, which is checked at each change. That the rim is a 170 mm circle is only tested.
 - **One missing shard (2).** The list of shards to print has every shard once, apart from exactly one that's withheld. Each has its own number. Every plate has as many shards in that list as was asked for, so counting them tells nothing. Drawing the list on the pages is only tested.
 - **Pictures.** No two plates are given the same picture. That they look different is only tested.
-- **Packing (5).** The packer sets aside a patch of 1 mm squares for each shard. Every patch is inside the room that it's given, and no square is in two patches. That a shard lies inside its patch isn't proved, so the sheets are measured as well. That the room is the paper less its margins is only tested.
+- **Packing (5).** The packer sets aside a patch of 1 mm squares for each shard. A new patch is inside the sheet's room, and shares no square with those that the sheet has on record. It isn't proved that no earlier patch is forgotten, or that a shard lies inside its patch, so the sheets are measured as well. That the room is the paper less its margins is only tested.
 - **The folder (7).** No file is ever saved over. Without `--replace` none is removed. With it, a file is only removed if it's in the folder that was named, has a page's name, and had a puzzle's footer when it was read. The folder is locked and then listed, and every page in that list is removed before the first new one is saved. If saving succeeds, every new page was written. Which names count as pages is only tested, and so is that the lock keeps two runs apart.
 
 **Checked on every run,** before anything is saved. The measuring behind these checks is only tested.
 - No shard is a sliver (3).
-- No two cracks match (4). It's proved that every pair in the list of cracks is compared, and only tested that the list is complete. The comparison covers every way of laying one crack on the other, and errs toward calling them a match.
+- Each plate is broken by cracks that fork at least once.
+- No two cracks match (4). It's proved that every pair in the list of cracks is compared, and only tested that the list is complete. The comparison covers every way of laying one crack on the other, and errs toward calling them a match. Only whole cracks are compared, so a short one may still fit part of a long one.
 - The shards on a sheet are at least 3 mm apart, and 1 mm inside the margins (5).
 
 **Only tested**
-- The limits of 14 mm, 6 mm, 30° and 1.5 mm are each tried from just inside and just outside.
-- test/restore.py reads six puzzles' SVG files with geometry of its own. It checks the cover, slivers, matching cracks to the full 1.5 mm, the margins, that shards are 3 mm apart, and that the sheets agree with the key (6).
+- The limits of 14 mm, 6 mm, 30° and 1.5 mm are each tried from just inside and just outside. Tabs and inlets of many shapes are compared with a slow model.
+- test/restore.py reads seven puzzles' SVG files with geometry of its own. It checks the cover, forks, slivers, matching cracks to the full 1.5 mm, the margins, that shards are 3 mm apart, and that the sheets agree with the key (6).
 - test/look.py has Chromium draw two puzzles, and looks at the pixels. **It's skipped if Chromium isn't installed.** It checks that:
   - each shard has a line to cut along, a number, and the same decoration as in the key (6)
   - the key is at actual size and not mirrored, and just the withheld shard is red
@@ -44,4 +45,4 @@ The rules are numbered as in NOTES.md. The proofs don't promise that a run finds
   - the key's name for each plate fits its color, and its picture as sketched in test/sketches.txt. If you redraw a picture, the failure prints a new sketch to put there.
 - Any plate can be the incomplete one, and the shards are mixed (2).
 - Neither two runs at once nor a run that's cut short leaves pages of two puzzles (7).
-- The search for cracks succeeds. It did for each of 400 seeds of the largest puzzle, which usually takes 2 seconds and took at most 9.
+- The search for cracks succeeds. It did for each of 400 seeds of the largest puzzle, which usually takes under 2 seconds, and can take 6 to 9.
