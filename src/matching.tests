@@ -123,3 +123,77 @@ test "a hooked crack is redrawn without flattening its shard" {
   var twin = copy original
   expect make_distinct(edit rng, edit twin, [original])
 }
+
+// A round plate on which this crack runs from the rim to a fork. The other two cracks there go
+// straight to the rim's corners at these positions.
+fn forked(crack: [Edge], second: Size, third: Size) -> Plate {
+  var plate = Plate.round()
+  fork = crack[crack.size - 1].to
+  expect plate.split(0, crack + [Edge { from: fork, to: plate.rim[second].from }])
+  last = [Edge { from: fork, to: plate.rim[third].from }]
+  expect plate.split(0, last) or plate.split(1, last)
+  plate
+}
+
+// `--seed 1` once made these two, which are 46 and 83 mm long.
+test "a crack matches the start of a longer one when their rims are in line" {
+  short = fine_path([
+    (-8500, 0),
+    (-7737, 463),
+    (-7289, 616),
+    (-6465, 454),
+    (-5868, 678),
+    (-5024, 661),
+    (-4702, 947),
+    (-4054, 1093),
+  ])
+  long = fine_path([
+    (6877, 4996),
+    (6671, 4442),
+    (6284, 3843),
+    (5650, 3388),
+    (5410, 3082),
+    (4776, 2707),
+    (4244, 2021),
+    (3973, 1525),
+    (3808, 838),
+    (3297, 270),
+    (2835, -145),
+    (2164, -725),
+    (2038, -1705),
+  ])
+  (a, b) = (forked(short, 30, 100), forked(long, 50, 100))
+  expect not has_look_alikes([a]) and not has_look_alikes([b])
+  expect has_look_alikes([a, b]) and has_look_alikes([b, a])
+}
+
+// `--seed 34` once made these two.
+test "a crack that matches at the rim of another plate is redrawn" {
+  short = fine_path([
+    (1330, 8395),
+    (1094, 8024),
+    (1036, 7343),
+    (781, 6881),
+    (262, 6102),
+    (-369, 5411),
+    (-613, 5025),
+  ])
+  long = fine_path([
+    (-6877, 4996),
+    (-6456, 4402),
+    (-5914, 4118),
+    (-5558, 3516),
+    (-5318, 2827),
+    (-4960, 2113),
+    (-4710, 1308),
+    (-4330, 720),
+    (-3821, 316),
+    (-3215, 136),
+  ])
+  (a, b) = (forked(short, 60, 110), forked(long, 85, 10))
+  (first, second) = each((a, b), (b, a))
+  var later = copy second, rng = random.new(1)
+  expect make_distinct(edit rng, edit later, [first])
+  expect later.cracks().count(crack => not second.cracks().has(crack)) == 1
+  expect not has_look_alikes([first, later])
+}
