@@ -1,5 +1,6 @@
 import vectors { vec2 }
 import ./geometry { Edge, Point }
+import ./puzzles
 import ./shapes { at, fine_path, path, polygon }
 
 fn confusable(a: [Edge], b: [Edge]) -> Bool { look_alike(Shape.of(a), Shape.of(b)) }
@@ -196,4 +197,44 @@ test "a crack that matches at the rim of another plate is redrawn" {
   expect make_distinct(edit rng, edit later, [first])
   expect later.cracks().count(crack => not second.cracks().has(crack)) == 1
   expect not has_look_alikes([first, later])
+}
+
+// A slow model. It turns one plate until two paths start at the same place, and then tries places
+// along the first that are at most 0.02 mm apart.
+fn stays_within(limit: F64, way: [Edge], other: [Edge]) -> Bool {
+  (start, goal) = (way[0].from.mm(), other[0].from.mm())
+  turn = geometry.direction(goal.y.atan2(goal.x) - start.y.atan2(start.x))
+  for edge in reverse way {
+    steps = (edge.length() / 0.02).ceil().to_int() else panic("an edge has a length")
+    for step in 0..=steps {
+      place = edge.to.mm().mix(edge.from.mm(), F64(step) / F64(steps))
+      if geometry.distance_to(other, place.rotate(turn)) > limit { return false }
+    }
+  }
+
+  true
+}
+
+fn ways_from_rim(crack: [Edge]) -> List<List<Edge>> {
+  both: List<List<Edge>> = [copy crack, geometry.backward(crack)]
+  both.filter(way => way[0].from.mm().length() > 84.99)
+}
+
+// Puzzles with fewer shards seldom have a pair to redraw.
+type SomeShards = Int where 8 <= it <= 11
+
+test "with the rims in line, no crack of a puzzle lies along another" (
+  seed: u32,
+  count: SomeShards,
+) {
+  var rng = random.new(seed)
+  cracks = puzzles.make(edit rng, 4, count).plates.flat_map(plate => plate.cracks())
+  for i, crack in cracks {
+    for j, other in cracks {
+      if i == j { continue }
+      for way in ways_from_rim(crack.path) {
+        for rival in ways_from_rim(other.path) { expect not stays_within(1.5, way, rival) }
+      }
+    }
+  }
 }

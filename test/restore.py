@@ -180,6 +180,26 @@ def can_be_laid_together(a, b):
     return False
 
 
+def from_rim(crack):
+    """Yields the crack from each end that's on the rim, turned until that end is at 85."""
+    for path in (crack, crack[::-1]):
+        if abs(path[0]) > 84.99:
+            yield [p * abs(path[0]) / path[0] for p in path]
+
+
+def lies_along(path, other):
+    """Tells whether all of a path is within 1.5 mm of another. It may say so up to 1.505."""
+    lines = strokes(other)
+    steps = ((a, b, math.ceil(abs(b - a) / 0.01)) for a, b in strokes(path))
+    between = (a + (b - a) * i / count for a, b, count in steps for i in range(count))
+    return all(distance(p, lines) <= 1.5 for p in itertools.chain(reversed(path), between))
+
+
+def fit_at_rim(a, b):
+    pairs = itertools.product(from_rim(a), from_rim(b))
+    return any(lies_along(p, q) or lies_along(q, p) for p, q in pairs)
+
+
 def check(seed, plate_count, printed_each, *more):
     folder = f"puzzle-{seed}-{plate_count}-{printed_each}"
     options = f"--seed {seed} --plates {plate_count} --shards {printed_each}".split() + list(more)
@@ -209,15 +229,20 @@ def check(seed, plate_count, printed_each, *more):
     assert can_be_laid_together(every_crack[0], tuple(p * 1j + 5 for p in every_crack[0]))
     for a, b in itertools.combinations(every_crack, 2):
         assert not can_be_laid_together(a, b), f"two cracks match: {a} {b}"
+        assert not fit_at_rim(a, b), f"two cracks match at the rim: {a} {b}"
 
 
 if __name__ == "__main__":
     assert can_be_laid_together((0, 40), (0, 17j, 2.99 + 20j, 23j, 40j))
     assert not can_be_laid_together((0, 40), (0, 17j, 3.02 + 20j, 23j, 40j))
+    assert fit_at_rim((85, 65 + 1.49j), (30j, 85j))
+    assert not fit_at_rim((85, 65 + 1.51j), (30j, 85j))
 
     check(1, 2, 3)
     check(152, 2, 3)  # One of its plates once had no fork.
     check(2, 3, 9)
+    check(1, 3, 9)  # Two cracks of one plate once matched at the rim.
+    check(34, 3, 9)  # So did two cracks of different plates.
     check(3, 8, 3, "--paper", "letter")
     check(4, 4, 14, "--one-glaze")
     check(3, 3, 9, "--paper", "letter")  # Two of its cracks were once within 1.43 mm.
