@@ -5,14 +5,13 @@ The spec gives no measurements. Those here are guesses, and nobody has tried the
 
 - **How narrow is too narrow?** A shard is a sliver if a 14 mm circle doesn't fit in it, if it has a neck under 6 mm wide, or if it has a point sharper than 30°.
 - **How close is close enough to be confused?** A crack runs from one junction, or the rim, to the next. Two cracks match if one can be turned and laid on the other so that they're never more than 1.5 mm apart. Mirror images don't count, since the paper is printed on one side.
-- **Should a short crack that fits part of a long one count?** Today it doesn't. In about half of the default puzzles, some shard can be laid against a wrong neighbor with their rims in line, and fits along the whole of one crack. With `--seed 1`, a 46 mm crack fits the start of an 83 mm one on the same plate. Cracks that start at the rim could be compared that way too, at the cost of more redrawing.
 - **Does a footer have to make the same puzzle in later versions?** Today it needn't, and it doesn't name a version. So a key that's made again after an upgrade may not fit the sheets, though their footers agree. The footer could carry a version, or a checksum of the puzzle.
 
 ## Rules that must always hold
 1. The printed shards and the one withheld cover every plate exactly once, with no gap and no overlap.
 2. Exactly one shard is missing, and only rebuilding the plates, or the key, tells which.
 3. Every shard can be cut out with scissors: none is a sliver.
-4. No two cracks in a puzzle match closely enough to be confused.
+4. No two cracks in a puzzle match closely enough to be confused. With the rims in line, no crack that reaches the rim fits along another for its whole length.
 5. On a sheet, no shard touches another or runs into the margin.
 6. The key tells the truth: a number there marks the same shard, with the same decoration, as on the sheets.
 7. A folder never holds pages of two different puzzles.
@@ -24,6 +23,7 @@ The spec gives no measurements. Those here are guesses, and nobody has tried the
 - A printed shard is turned by at least 20°, and its number is upright on the sheet.
 - On a sheet, shards are at least 3 mm apart, and at least 1 mm inside the margins.
 - A crack's ends are at least 14 mm apart.
+- Two different cracks that reach the rim also match if the whole of either is within 1.5 mm of the other, when one plate is laid on the other, center on center, and turned until they leave the rim at the same place. That goes for two cracks of one plate too, and for the withheld shard's. A crack with both ends on the rim is tried from each.
 - A crack that only just escapes matching another may be redrawn too.
 - Two places that are less than 24 mm apart along a shard's outline need a quarter of that distance between them, and not the full 6 mm. Otherwise the tip of every point would be a neck.
 - A notch or an inlet that's too narrow makes a sliver, just as a point or a neck does.

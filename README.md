@@ -32,12 +32,12 @@ The rules are numbered as in NOTES.md. The proofs don't promise that a run finds
 **Checked on every run,** before anything is saved. The measuring behind these checks is only tested.
 - No shard is a sliver (3).
 - Each plate is broken by cracks that fork at least once.
-- No two cracks match (4). It's proved that every pair in the list of cracks is compared, and only tested that the list is complete. The comparison covers every way of laying one crack on the other, and errs toward calling them a match. Only whole cracks are compared, so a short one may still fit part of a long one.
+- No two cracks match (4). It's proved that every pair in the list of cracks is compared, and only tested that the list is complete. Whole cracks are compared in every way of laying one on the other. Two that reach the rim are also compared with their rims in line, where it's enough for one to lie along part of the other. Both comparisons err toward calling them a match. **No other fit to part of a crack counts,** so a short crack may still fit part of a long one away from the rim, or with the rims out of line.
 - The shards on a sheet are at least 3 mm apart, and 1 mm inside the margins (5).
 
 **Only tested**
-- The limits of 14 mm, 6 mm, 30° and 1.5 mm are each tried from just inside and just outside. Tabs and inlets of many shapes are compared with a slow model.
-- test/restore.py reads seven puzzles' SVG files with geometry of its own. It checks the cover, forks, slivers, matching cracks to the full 1.5 mm, the margins, that shards are 3 mm apart, and that the sheets agree with the key (6).
+- The limits of 14 mm, 6 mm, 30° and 1.5 mm are each tried from just inside and just outside. Tabs and inlets of many shapes are compared with a slow model, and so are cracks at the rim.
+- test/restore.py reads nine puzzles' SVG files with geometry of its own. It checks the cover, forks, slivers, matching cracks to the full 1.5 mm (whole and at the rim), the margins, that shards are 3 mm apart, and that the sheets agree with the key (6).
 - test/look.py has Chromium draw two puzzles, and looks at the pixels. **It's skipped if Chromium isn't installed.** It checks that:
   - each shard has a line to cut along, a number, and the same decoration as in the key (6)
   - the key is at actual size and not mirrored, and just the withheld shard is red
@@ -45,4 +45,4 @@ The rules are numbered as in NOTES.md. The proofs don't promise that a run finds
   - the key's name for each plate fits its color, and its picture as sketched in test/sketches.txt. If you redraw a picture, the failure prints a new sketch to put there.
 - Any plate can be the incomplete one, and the shards are mixed (2).
 - Neither two runs at once nor a run that's cut short leaves pages of two puzzles (7).
-- The search for cracks succeeds. It did for each of 400 seeds of the largest puzzle, which usually takes under 2 seconds, and can take 6 to 9.
+- The search for cracks succeeds. It did for 10 seeds of every size, and for 1,000 seeds of the largest puzzle, which usually takes under 2 seconds, and took 3.5 at worst.

@@ -1,8 +1,10 @@
 // Finds cracks that could be mistaken for each other, and redraws them. Lengths are in millimeters.
 import random { Rng }
 import ./cracking
+import ./geometry { Edge }
 import ./overlays { Shape }
 import ./plates { Crack, Plate }
+import ./rims { Course }
 import ./scissors { is_sliver }
 
 // About how far a child's scissors stray from a line.
@@ -11,29 +13,41 @@ const tolerance = 1.5
 const tries_per_crack = 600
 const tries_until_boldest = 100.0
 
+// What's compared of a crack: its shape as a whole, and how it runs from each end on the rim.
+type Profile { shape: Shape, courses: List<Course> }
+
+fn Profile.of(plate: Plate, path: [Edge]) -> Profile {
+  Profile { shape: Shape.of(path), courses: rims.courses(plate, path) }
+}
+
+fn can_fit(a: Profile, b: Profile, limit: F64) -> Bool {
+  a.courses.any(course => b.courses.any(other => rims.can_fit(course, other, limit)))
+    or overlays.can_fit(a.shape, b.shape, limit)
+}
+
 // Whether the shard on one side of a crack would seem to fit a shard beside the other. Shards can
 // be turned but not flipped over, so a mirror image doesn't match.
-fn look_alike(a: Shape, b: Shape) -> Bool { overlays.can_fit(a, b, tolerance) }
+fn look_alike(a: Profile, b: Profile) -> Bool { can_fit(a, b, tolerance) }
 
 // A crack is redrawn even if it only comes near to matching. Just past the tolerance, `look_alike`
 // can answer either way, and it mustn't refuse a finished puzzle.
-fn is_taken(shape: Shape, seen: [Shape]) -> Bool {
-  seen.any(earlier => overlays.can_fit(shape, earlier, tolerance + overlays.precision))
+fn is_taken(profile: Profile, seen: [Profile]) -> Bool {
+  seen.any(earlier => can_fit(profile, earlier, tolerance + overlays.precision))
 }
 
-fn shapes_of_cracks(all: [Plate]) -> List<Shape> {
-  all.flat_map(plate => plate.cracks().map(crack => Shape.of(crack.path)))
+fn profiles_of_cracks(all: [Plate]) -> List<Profile> {
+  all.flat_map(plate => plate.cracks().map(crack => Profile.of(plate, crack.path)))
 }
 
 pub fn has_look_alikes(all: [Plate]) -> Bool {
   // No pair is skipped, whether it's on one plate or on two.
-  claim result == any i, shape in shapes_of_cracks(all) {
-    any j in 0..i { look_alike(shape, shapes_of_cracks(all)[j]) }
+  claim result == any i, profile in profiles_of_cracks(all) {
+    any j in 0..i { look_alike(profile, profiles_of_cracks(all)[j]) }
   }
 
-  shapes = shapes_of_cracks(all)
-  for i, shape in shapes {
-    if shapes[..i].any(earlier => look_alike(shape, earlier)) { return true }
+  profiles = profiles_of_cracks(all)
+  for i, profile in profiles {
+    if profiles[..i].any(earlier => look_alike(profile, earlier)) { return true }
   }
 
   false
@@ -44,27 +58,27 @@ pub fn has_look_alikes(all: [Plate]) -> Bool {
 pub fn make_distinct(edit rng: Rng, edit plate: Plate, others: [Plate]) -> Bool {
   claim plate.rim == (old plate).rim and plate.shards.size == (old plate).shards.size
 
-  var seen = shapes_of_cracks(others)
+  var seen = profiles_of_cracks(others)
 
   // Redrawing a crack leaves its ends where they are, so the rest of this list stays valid.
   for crack in plate.cracks() {
-    var shape = Shape.of(crack.path)
-    if is_taken(shape, seen) {
-      shape = redraw(edit rng, edit plate, crack, seen) else return false
+    var profile = Profile.of(plate, crack.path)
+    if is_taken(profile, seen) {
+      profile = redraw(edit rng, edit plate, crack, seen) else return false
     }
 
-    seen.push(shape)
+    seen.push(profile)
   }
 
   true
 }
 
-fn redraw(edit rng: Rng, edit plate: Plate, crack: Crack, seen: [Shape]) -> Shape? {
+fn redraw(edit rng: Rng, edit plate: Plate, crack: Crack, seen: [Profile]) -> Profile? {
   // Gentle shapes are easier to cut, but there are few of them, so later tries are bolder.
   for tried in 0..tries_per_crack {
     path = cracking.reroute(edit rng, crack, min(1.0, F64(tried) / tries_until_boldest))
-    shape = Shape.of(path)
-    if is_taken(shape, seen) { continue }
+    profile = Profile.of(plate, path)
+    if is_taken(profile, seen) { continue }
 
     var redrawn = copy plate
     if not redrawn.redraw(crack, path) { continue }
@@ -73,7 +87,7 @@ fn redraw(edit rng: Rng, edit plate: Plate, crack: Crack, seen: [Shape]) -> Shap
     }
 
     plate = redrawn
-    return shape
+    return profile
   }
 
   none

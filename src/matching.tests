@@ -1,9 +1,10 @@
 import vectors { vec2 }
-import ./geometry { Edge, Point }
+import ./geometry { Point }
 import ./puzzles
 import ./shapes { at, fine_path, path, polygon }
 
-fn confusable(a: [Edge], b: [Edge]) -> Bool { look_alike(Shape.of(a), Shape.of(b)) }
+fn on_plate(crack: [Edge]) -> Profile { Profile.of(Plate.round(), crack) }
+fn confusable(a: [Edge], b: [Edge]) -> Bool { look_alike(on_plate(a), on_plate(b)) }
 
 fn zigzag() -> List<Edge> { path([(0, 0), (8, 5), (16, -2), (30, 0)]) }
 
@@ -30,9 +31,9 @@ test "a bump or an extra length tells cracks apart once it leaves a gap over 1.5
 }
 
 test "a crack that only just escapes matching is redrawn too" {
-  straight = Shape.of(path([(0, 0), (40, 0)]))
-  expect is_taken(Shape.of(fine_path([(0, 0), (4301, 0)])), [straight])
-  expect not is_taken(Shape.of(fine_path([(0, 0), (4305, 0)])), [straight])
+  straight = on_plate(path([(0, 0), (40, 0)]))
+  expect is_taken(on_plate(fine_path([(0, 0), (4301, 0)])), [straight])
+  expect not is_taken(on_plate(fine_path([(0, 0), (4305, 0)])), [straight])
 }
 
 // These two were once printed in one puzzle.
@@ -199,6 +200,45 @@ test "a crack that matches at the rim of another plate is redrawn" {
   expect not has_look_alikes([first, later])
 }
 
+// The long crack is a quarter turn away. One or the other has the gap, at its end or partway.
+test "cracks at the rim are told apart once the shorter strays over 1.5 mm from the longer" {
+  gap = each(0, 149, 152, 400)
+  straight = (path([(85, 0), (45, 0)]), path([(0, 85), (0, 5)]))
+  (short, long) = each(
+    (fine_path([(8500, 0), (4500, gap)]), straight.1),
+    (fine_path([(8500, 0), (7000, gap), (4500, 0)]), straight.1),
+    (straight.0, fine_path([(0, 8500), (0, 8000), (gap, 8000), (gap, 6000), (0, 6000), (0, 500)])),
+  )
+  (a, b) = (each(short, geometry.backward(short)), each(long, geometry.backward(long)))
+  expect confusable(a, b) == (gap < 150) and confusable(b, a) == (gap < 150)
+}
+
+test "a crack that only just escapes matching at the rim is redrawn too" {
+  long = on_plate(path([(0, 85), (0, 5)]))
+  expect is_taken(on_plate(fine_path([(8500, 0), (4500, 151)])), [long])
+  expect not is_taken(on_plate(fine_path([(8500, 0), (4500, 153)])), [long])
+}
+
+test "a crack from rim to rim is tried from each end, but not against itself" {
+  across = path([(85, 0), (60, 10), (0, 0), (-60, -10), (-85, 0)])
+  bent = path([(85, 0), (60, 10), (0, 0), (-60, 0), (-85, 0)])
+  expect confusable(bent, path([(0, 85), (-10, 60)])) and confusable(bent, path([(0, 85), (0, 60)]))
+
+  var plate = Plate.round()
+  expect plate.split(0, across) and not has_look_alikes([plate])
+}
+
+test "no other fit to part of a crack counts" {
+  long = path([(85, 0), (70, 8), (55, 0), (40, 8), (5, 0)])
+  expect confusable(long, path([(85, 0), (70, 8), (55, 0)]))
+
+  mirrored = path([(85, 0), (70, -8), (55, 0)])
+  at_another_angle = path([(85, 0), (68, 0), (59, -14)])
+  away_from_rim = path([(70, 8), (55, 0), (40, 8)])
+  forking_off = path([(85, 0), (70, 8), (55, 0), (55, -9)])
+  expect not confusable(long, each(mirrored, at_another_angle, away_from_rim, forking_off))
+}
+
 // A slow model. It turns one plate until two paths start at the same place, and then tries places
 // along the first that are at most 0.02 mm apart.
 fn stays_within(limit: F64, way: [Edge], other: [Edge]) -> Bool {
@@ -236,5 +276,26 @@ test "with the rims in line, no crack of a puzzle lies along another" (
         for rival in ways_from_rim(other.path) { expect not stays_within(1.5, way, rival) }
       }
     }
+  }
+}
+
+// The copy is of the first few strokes, at any corner of the rim, and may be cut too roughly to
+// fit.
+test "a rough copy of a crack's start matches just when the slow model says so" (seed: u32) {
+  var rng = random.new(seed)
+  rim = Plate.round().rim
+  (start, goal) = (rim[rng.below(rim.size)].from, rim[rng.below(rim.size)].from)
+  long = cracking.jagged(edit rng, Edge { from: start, to: at(10, 0) }, rng.float())
+  turn = geometry.direction(goal.mm().y.atan2(goal.mm().x) - start.mm().y.atan2(start.mm().x))
+  var corners: List<Point> = [goal]
+  for edge in long[..rng.between(2, long.size / 2)] {
+    slip = geometry.direction(7.0 * rng.float()) * 2.2 * rng.float()
+    corners.push(Point.nearest((edge.to.mm() + slip).rotate(turn)))
+  }
+
+  short = geometry.path_through(corners)
+  if stays_within(1.49, short, long) { expect confusable(short, long) and confusable(long, short) }
+  if not stays_within(1.51, short, long) {
+    expect not confusable(short, long) and not confusable(long, short)
   }
 }
