@@ -1,10 +1,6 @@
 # Notes
 
 ## Open questions
-The spec gives no measurements. Those here are guesses, and nobody has tried them with children or scissors.
-
-- **How narrow is too narrow?** A shard is a sliver if a 14 mm circle doesn't fit in it, if it has a neck under 6 mm wide, or if it has a point sharper than 30°.
-- **How close is close enough to be confused?** A crack runs from one junction, or the rim, to the next. Two cracks match if one can be turned and laid on the other so that they're never more than 1.5 mm apart. Mirror images don't count, since the paper is printed on one side.
 - **Does a footer have to make the same puzzle in later versions?** Today it needn't, and it doesn't name a version. So a key that's made again after an upgrade may not fit the sheets, though their footers agree. The footer could carry a version, or a checksum of the puzzle.
 
 ## Rules that must always hold
@@ -23,8 +19,10 @@ The spec gives no measurements. Those here are guesses, and nobody has tried the
 - A printed shard is turned by at least 20°, and its number is upright on the sheet.
 - On a sheet, shards are at least 3 mm apart, and at least 1 mm inside the margins.
 - A crack's ends are at least 14 mm apart.
+- A crack runs from one junction, or the rim, to the next. Two cracks match if one can be turned and laid on the other so that they're never more than 1.5 mm apart. Mirror images never count, since the paper is printed on one side.
 - Two different cracks that reach the rim also match if the whole of either is within 1.5 mm of the other, when one plate is laid on the other, center on center, and turned until they leave the rim at the same place. That goes for two cracks of one plate too, and for the withheld shard's. A crack with both ends on the rim is tried from each.
 - A crack that only just escapes matching another may be redrawn too.
+- A shard is a sliver if a 14 mm circle doesn't fit in it, if it has a neck under 6 mm wide, or if it has a point sharper than 30°.
 - Two places that are less than 24 mm apart along a shard's outline need a quarter of that distance between them, and not the full 6 mm. Otherwise the tip of every point would be a neck.
 - A notch or an inlet that's too narrow makes a sliver, just as a point or a neck does.
 - A sliver is merged into the smallest neighbor with which it can be cut out. If there's none, the crack that made it is dropped.
@@ -32,4 +30,5 @@ The spec gives no measurements. Those here are guesses, and nobody has tried the
 - There are at most 8 plates because each has its own picture, and at most 16 printed shards of each because shorter cracks run out of distinct shapes.
 - A folder that has mat.svg, sheet-N.svg or key-N.svg is refused. `--replace` removes those files first, so a run that's cut short can leave a puzzle with pages missing. No file is ever saved over.
 - If something has one of those names but not a puzzle's footer, the folder is refused even with `--replace`, and nothing is removed. A page that was edited but still has the footer counts as a page.
+- A link that has one of those names and leads out of the folder stops the run.
 - What the command prints doesn't give the answer.
