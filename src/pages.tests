@@ -29,3 +29,14 @@ test "every page of the key gives the answer, and no other page does" (seed: u32
 
   expect times_in(made.sheets(edit rng) + [made.mat()], name) == 0
 }
+
+fn footer(page: Page) -> Str {
+  (page.svg.cut_text(signature).1 else panic("no footer")).cut('<').0
+}
+
+// The two stand for what two versions of the program make from the same options.
+test "another puzzle's key has another footer, even if the options were the same" {
+  var rng = random.new(1)
+  (earlier, later) = (edition(edit rng, :a4), edition(edit rng, :a4))
+  expect footer(earlier.sheets(edit rng)[0]) != footer(later.key()[0])
+}
