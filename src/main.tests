@@ -127,3 +127,24 @@ test "something that's only named like a page is refused, and nothing is removed
     expect read_file("out/{path}") == "<svg>mine</svg>" and read_file("out/mat.svg") == earlier_page
   })
 }
+
+// What follows the options in the footer of each page that a run saves.
+fn footer_endings(folder: Str, options: Str) -> List<Text> {
+  run = run_command("{folder} {options}")
+  lines = run.stdout.lines()
+  lines[1..].map(name => {
+    svg = read_file("{folder}/{name}") else panic("a page is missing")
+    "{(svg.cut_text(lines[0]).1 else panic("a page has no footer")).cut('<').0}"
+  })
+}
+
+test "a puzzle has one code, on every page, in any folder and on either paper" (seed: Int)
+    with scenarios {
+  with_tool(() => {
+    endings = footer_endings("a", "{tiny} --seed={seed}")
+      + footer_endings("b", "{tiny} --seed={seed} --paper letter")
+    code = endings[0].trim_prefix(" · Puzzle ")
+    expect code.size == 6 and code.bytes.all(digit => digit is '0'..='9' | 'A'..='F')
+    expect endings.all(ending => ending == " · Puzzle {code}")
+  })
+}

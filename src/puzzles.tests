@@ -1,3 +1,8 @@
+import ./bands { Pattern }
+import ./glazes { Glaze }
+import ./pages
+import ./paintings { Painting }
+import ./pictures { Picture }
 import ./shapes
 
 type FewPlates = Int where 2 <= it <= 3
@@ -61,4 +66,53 @@ test "the last check refuses a sliver, and a plate that's broken like another" {
   strip = Plate.unbroken(shapes.box(80, 5)) else panic("a box is one piece")
   expect is_fair([plate])
   expect not is_fair([plate, strip]) and not is_fair([plate, plate])
+}
+
+// The footer of a key that was made with the same options as every other here.
+fn footer(puzzle: Puzzle, painted: [Painting]) -> Text {
+  edition = pages.Edition { puzzle, paintings: copy painted, paper: :a4, recipe: "" }
+  (edition.key()[0].svg.cut_text(pages.signature).1 else panic("no footer")).cut('<').0
+}
+
+// Moves one corner of a crack by 0.01 mm.
+fn nudge_a_crack(edit rng: Rng, edit plate: Plate) {
+  cracks = plate.cracks().filter(crack => crack.path.size > 1)
+  crack = cracks[rng.below(cracks.size)]
+  var path = copy crack.path
+  at = rng.below(path.size - 1)
+  path[at].to.x += 1
+  path[at + 1].from.x += 1
+  expect plate.redraw(crack, path)
+}
+
+fn next_after<T: Equal + Copy>(all: [T], item: T) -> T {
+  all[((all.find(item) else panic("it's one of them")) + 1) % all.size]
+}
+
+type Change = crack | glaze | picture | pattern | band_width | dark_band | numbering | withheld
+
+// Two codes agree by chance once in 16 million tries.
+test "any one change to a puzzle changes its footer" (seed: u32) {
+  var rng = random.new(seed)
+  puzzle = make(edit rng, 2, 3)
+  painted = paintings.choose(edit rng, 2, false)
+  before = footer(puzzle, painted)
+  for change in Change.all {
+    var changed = copy puzzle, repainted = copy painted
+    (plate, band, at) = (rng.below(2), rng.below(3), rng.below(5))
+    edit painting = repainted[plate]
+    match change {
+      :crack => nudge_a_crack(edit rng, edit changed.plates[plate])
+      :glaze => painting.glaze = next_after(Glaze.all, painting.glaze)
+      :picture => painting.picture = next_after(Picture.all, painting.picture)
+      :pattern =>
+        painting.bands[band].pattern = next_after(Pattern.all, painting.bands[band].pattern)
+      :band_width => painting.bands[band].inner += 1.0
+      :dark_band => painting.bands[band].is_dark = not painting.bands[band].is_dark
+      :numbering => changed.printed.swap(at, at + 1)
+      :withheld => swap(edit changed.withheld, edit changed.printed[at])
+    }
+
+    expect footer(changed, repainted) != before
+  }
 }

@@ -200,12 +200,22 @@ def fit_at_rim(a, b):
     return any(lies_along(p, q) or lies_along(q, p) for p, q in pairs)
 
 
+def read_code(folder, recipe):
+    """Returns the code that ends every page's footer."""
+    [footer] = {xml.parse(name).findall("{*}text")[-1].text for name in glob.glob(f"{folder}/*.svg")}
+    match = re.fullmatch(f".* · Made with {recipe} · Puzzle ([0-9A-F]{{6}})", footer)
+    assert match, f"a footer has no code: {footer}"
+    return match[1]
+
+
 def check(seed, plate_count, printed_each, *more):
+    """Returns the puzzle's code."""
     folder = f"puzzle-{seed}-{plate_count}-{printed_each}"
     options = f"--seed {seed} --plates {plate_count} --shards {printed_each}".split() + list(more)
     print(*options, flush=True)
-    subprocess.run([os.environ["PROGRAM"], folder, *options], check=True, stdout=subprocess.DEVNULL)
+    said = subprocess.check_output([os.environ["PROGRAM"], folder, *options], text=True)
     xml.parse(f"{folder}/mat.svg")
+    code = read_code(folder, said.splitlines()[0].removeprefix("Made with "))
 
     shards, paintings, withheld = read_key(folder)
     sheets = glob.glob(f"{folder}/sheet-*.svg")
@@ -230,6 +240,7 @@ def check(seed, plate_count, printed_each, *more):
     for a, b in itertools.combinations(every_crack, 2):
         assert not can_be_laid_together(a, b), f"two cracks match: {a} {b}"
         assert not fit_at_rim(a, b), f"two cracks match at the rim: {a} {b}"
+    return code
 
 
 if __name__ == "__main__":
@@ -238,12 +249,15 @@ if __name__ == "__main__":
     assert fit_at_rim((85, 65 + 1.49j), (30j, 85j))
     assert not fit_at_rim((85, 65 + 1.51j), (30j, 85j))
 
-    check(1, 2, 3)
-    check(152, 2, 3)  # One of its plates once had no fork.
-    check(2, 3, 9)
-    check(1, 3, 9)  # Two cracks of one plate once matched at the rim.
-    check(34, 3, 9)  # So did two cracks of different plates.
-    check(3, 8, 3, "--paper", "letter")
-    check(4, 4, 14, "--one-glaze")
-    check(3, 3, 9, "--paper", "letter")  # Two of its cracks were once within 1.43 mm.
-    check(5, 8, 16, "--paper", "letter")  # This is the largest puzzle.
+    codes = [
+        check(1, 2, 3),
+        check(152, 2, 3),  # One of its plates once had no fork.
+        check(2, 3, 9),
+        check(1, 3, 9),  # Two cracks of one plate once matched at the rim.
+        check(34, 3, 9),  # So did two cracks of different plates.
+        check(3, 8, 3, "--paper", "letter"),
+        check(4, 4, 14, "--one-glaze"),
+        check(3, 3, 9, "--paper", "letter"),  # Two of its cracks were once within 1.43 mm.
+        check(5, 8, 16, "--paper", "letter"),  # This is the largest puzzle.
+    ]
+    assert len(set(codes)) == len(codes), "two puzzles have the same code"
