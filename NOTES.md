@@ -1,7 +1,7 @@
 # Notes
 
 ## Open questions
-- **Does a footer have to make the same puzzle in later versions?** Today it needn't, and it doesn't name a version. So a key that's made again after an upgrade may not fit the sheets, though their footers agree. The footer could carry a version, or a checksum of the puzzle.
+None.
 
 ## Rules that must always hold
 1. The printed shards and the one withheld cover every plate exactly once, with no gap and no overlap.
@@ -11,6 +11,7 @@
 5. On a sheet, no shard touches another or runs into the margin.
 6. The key tells the truth: a number there marks the same shard, with the same decoration, as on the sheets.
 7. A folder never holds pages of two different puzzles.
+8. Pages with the same code belong to the same puzzle, but for rare chance, and one puzzle's pages never differ in their codes.
 
 ## Other rules
 - A plate is 170 mm across, and the key shows it at that size.
@@ -28,7 +29,9 @@
 - A sliver is merged into the smallest neighbor with which it can be cut out. If there's none, the crack that made it is dropped.
 - If a matching crack has no room for a new shape, its plate is broken afresh.
 - There are at most 8 plates because each has its own picture, and at most 16 printed shards of each because shorter cracks run out of distinct shapes.
+- Every footer ends with ` · Puzzle ` and the code, which is six characters from 0 to 9 and A to F. Any change to the cracks, the decoration, the numbering or the withheld shard changes it. The folder, the paper and the shards' places on the sheets don't.
+- A footer is one line inside the margins. With a very long seed, its type is a little smaller.
 - A folder that has mat.svg, sheet-N.svg or key-N.svg is refused. `--replace` removes those files first, so a run that's cut short can leave a puzzle with pages missing. No file is ever saved over.
-- If something has one of those names but not a puzzle's footer, the folder is refused even with `--replace`, and nothing is removed. A page that was edited but still has the footer counts as a page.
+- If something has one of those names but not a puzzle's footer, the folder is refused even with `--replace`, and nothing is removed. A page that was edited but still has the footer counts as a page, and so does an earlier one whose footer has no code.
 - A link that has one of those names and leads out of the folder stops the run.
-- What the command prints doesn't give the answer.
+- What the command prints doesn't give the answer, and has no code.

@@ -17,7 +17,11 @@ It takes 2 to 8 plates, and prints 3 to 16 shards of each. The folder gets these
 | mat.svg | The children's instructions, and a ring to rebuild a plate in. |
 | key-1.svg, … | Each plate assembled, with its shards numbered and the missing one in red. |
 
-Each page's footer has the options that make its puzzle again, with the same version of the program. Another version may make a different puzzle from them, so keep the key with its sheets. The exit code is 2 for a wrong option, and 1 if the puzzle couldn't be made or saved. NOTES.md has the measurements that were chosen.
+Each page's footer has the options that make its puzzle again, and ends with the puzzle's code, as in `--paper a4 · Puzzle 3FA9C2`. **If you make a lost page again, compare its code with the one on the pages that you have.** Another version of the program may make a different puzzle from the same options, and then the codes differ and the pages don't go together. Two different puzzles may share a code by rare chance, about one in 16 million. Pages from before there were codes can't be checked this way.
+
+A puzzle has the same code on either paper, so its key and its mat suit both. But the shards are laid out differently, so take all of the sheets from one size.
+
+The exit code is 2 for a wrong option, and 1 if the puzzle couldn't be made or saved. NOTES.md has the measurements that were chosen.
 
 ## How sure it is
 The rules are numbered as in NOTES.md. The proofs don't promise that a run finds a puzzle, only what's true of one that it does find.
@@ -41,8 +45,10 @@ The rules are numbered as in NOTES.md. The proofs don't promise that a run finds
 - test/look.py has Chromium draw two puzzles, and looks at the pixels. **It's skipped if Chromium isn't installed.** It checks that:
   - each shard has a line to cut along, a number, and the same decoration as in the key (6)
   - the key is at actual size and not mirrored, and just the withheld shard is red
+  - the footer stays inside the margins, which is also tried with the longest options and a wide font, on each paper
   - each plate has three bands, and the mat's ring is a plate's size
   - the key's name for each plate fits its color, and its picture as sketched in test/sketches.txt. If you redraw a picture, the failure prints a new sketch to put there.
+- A puzzle has one code, on every page and on either paper, and a change to a crack, the decoration, the numbering or the withheld shard changes it (8).
 - Any plate can be the incomplete one, and the shards are mixed (2).
 - Neither two runs at once nor a run that's cut short leaves pages of two puzzles (7).
 - The search for cracks succeeds. It did for 10 seeds of every size, and for 1,000 seeds of the largest puzzle, which usually takes under 2 seconds, and took 3.5 at worst.

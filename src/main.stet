@@ -44,13 +44,8 @@ fn Options.recipe(self, seed: Int) -> Text {
 fn make_pages(options: Options, seed: Int) -> List<Page> {
   var rng = random.new(seed)
   puzzle = puzzles.make(edit rng, options.plates, options.shards)
-  edition = Edition {
-    puzzle,
-    paintings: paintings.choose(edit rng, options.plates, options.one_glaze),
-    paper: options.paper,
-    recipe: options.recipe(seed),
-  }
-
+  painted = paintings.choose(edit rng, options.plates, options.one_glaze)
+  edition = Edition(puzzle, painted, options.paper, options.recipe(seed))
   edition.sheets(edit rng) + [edition.mat()] + edition.key()
 }
 

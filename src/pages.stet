@@ -1,6 +1,8 @@
 // Draws the pages to print, as SVG at actual size. Lengths are in millimeters.
+import codec
 import markup
 import random { Rng }
+import sha256 { Sha256 }
 import ./geometry { Edge, Vector }
 import ./packing { Placement, Room }
 import ./paintings { Painting }
@@ -14,7 +16,37 @@ pub table Paper | width: F64 | height: F64 {
 }
 
 // What all of a puzzle's pages are drawn from. The recipe is the options that make it again.
-pub data Edition { puzzle: Puzzle, paintings: List<Painting>, paper: Paper, recipe: Text }
+pub type Edition {
+  puzzle: Puzzle,
+  paintings: List<Painting>,
+  paper: Paper,
+  recipe: Text,
+  code: Text,
+}
+
+pub fn Edition.new(
+  take puzzle: Puzzle,
+  take paintings: List<Painting>,
+  paper: Paper,
+  take recipe: Text,
+) -> Edition {
+  code = code_of(puzzle, paintings)
+  Edition { puzzle, paintings, paper, recipe, code }
+}
+
+// Six hex digits that tell one puzzle from another. They come from the plates and shards as they're
+// drawn, and not from the choices behind them, which a later version may draw differently.
+fn code_of(puzzle: Puzzle, painted: [Painting]) -> Text {
+  var hash = Sha256.new()
+  for plate, painting in painted { hash.add(painting.draw(plate).xml()) }
+
+  // The withheld shard is the one that comes last.
+  for piece in puzzle.printed + [puzzle.withheld] {
+    hash.add("\n{puzzle.number(piece)} {piece.plate} {points(puzzle.outline(piece))}")
+  }
+
+  codec.hex(hash.digest()[..3]).upper_ascii()
+}
 
 // `name` is a file's name.
 pub data Page { name: Text, svg: Text }
@@ -36,6 +68,12 @@ fn Paper.room(self) -> Room {
     width: whole_mm(@width - 2.0 * margin),
     height: whole_mm(@height - 2.0 * margin - header_height - footer_height),
   }
+}
+
+// The footer's font size, which is smaller if a very long seed would take it into the margin. In a
+// wide font such as DejaVu Sans, its characters average up to 0.52 of that size.
+fn Paper.footer_size(self, footer: Str) -> F64 {
+  min(2.6, (@width - 2.0 * margin) / (0.53 * F64(footer.char_count()))).round_to(2)
 }
 
 // Without this, a browser adds margins of its own, and the page no longer prints at actual size.
@@ -184,7 +222,8 @@ fn tag(number: Int, place: Vector, color: Str, ground: Str, scale: F64) -> Html 
 
 fn Edition.page(self, name: Str, title: Str, subtitle: Str, body: Html) -> Page {
   (width, height) = (@paper.width, @paper.height)
-  footer = "{signature} · Made with {@recipe}"
+  footer = "{signature} · Made with {@recipe} · Puzzle {@code}"
+  footer_size = @paper.footer_size(footer)
   svg: Html = """
     <svg xmlns='http://www.w3.org/2000/svg' width='{width}mm' height='{height}mm'
       viewBox='0 0 {width} {height}' font-family='sans-serif' stroke-linejoin='round'>
@@ -194,7 +233,7 @@ fn Edition.page(self, name: Str, title: Str, subtitle: Str, body: Html) -> Page 
     <text x='{margin}' y='{margin + 5.0}' font-size='6' font-weight='bold'>{title}</text>
     <text x='{margin}' y='{margin + 11.0}' font-size='4'>{subtitle}</text>
     {body}
-    <text x='{margin}' y='{height - margin}' font-size='2.6' fill='#666'>{footer}</text>
+    <text x='{margin}' y='{height - margin}' font-size='{footer_size}' fill='#666'>{footer}</text>
     </svg>
     """
   Page { name, svg: svg.xml() + "\n" }

@@ -1,6 +1,6 @@
 fn edition(edit rng: Rng, paper: Paper) -> Edition {
   puzzle = puzzles.make(edit rng, 2, 4)
-  Edition { puzzle, paintings: paintings.choose(edit rng, 2, false), paper, recipe: "" }
+  Edition(puzzle, paintings.choose(edit rng, 2, false), paper, "")
 }
 
 fn times_in(all: [Page], text: Str) -> Int { all.sum(page => page.svg.count(text)) }

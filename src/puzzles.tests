@@ -70,7 +70,7 @@ test "the last check refuses a sliver, and a plate that's broken like another" {
 
 // The footer of a key that was made with the same options as every other here.
 fn footer(puzzle: Puzzle, painted: [Painting]) -> Text {
-  edition = pages.Edition { puzzle, paintings: copy painted, paper: :a4, recipe: "" }
+  edition = pages.Edition(puzzle, copy painted, :a4, "")
   (edition.key()[0].svg.cut_text(pages.signature).1 else panic("no footer")).cut('<').0
 }
 

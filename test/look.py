@@ -272,13 +272,33 @@ def without_overlay(name):
     return f"{name}.bare"
 
 
-def check(seed, plate_count, printed_each, paper, *more):
-    folder = f"puzzle-{seed}"
+def make(seed, plate_count, printed_each, paper, *more):
+    folder = f"puzzle-{seed}-{paper}"
     options = f"--seed {seed} --plates {plate_count} --shards {printed_each} --paper {paper}"
     print(options, *more, flush=True)
     command = [os.environ["PROGRAM"], folder, *options.split(), *more]
     subprocess.run(command, check=True, stdout=subprocess.DEVNULL)
+    return folder
 
+
+def check_longest_footer(paper):
+    """It stays inside the margins even in a wide font, with a code that's all of the widest digit."""
+    name = make(-2 ** 63, 8, 16, paper, "--one-glaze") + "/mat.svg"
+    page = xml.parse(name)
+    footer = page.findall("{*}text")[-1]
+    footer.text = footer.text[:-6] + "DDDDDD"
+    footer.set("font-family", "DejaVu Sans, Verdana, sans-serif")
+    page.write(name)
+
+    [seen] = browser.draw([name], *PAPERS[paper])
+    check_words(page.getroot(), seen)
+    foot = grid(complex(0, seen.height - 15), 2 * seen.center - 0.1 - 0.1j, 0.1)
+    xs = [place.real for place in foot if seen.at(place) != WHITE]
+    assert 9.9 < min(xs) and max(xs) < seen.width - 10, f"a footer is from {min(xs)} to {max(xs)}"
+
+
+def check(seed, plate_count, printed_each, paper, *more):
+    folder = make(seed, plate_count, printed_each, paper, *more)
     names = sorted(glob.glob(f"{folder}/*.svg"))
     key_names = [name for name in names if "/key-" in name]
     drawn = names + [without_overlay(name) for name in key_names]
@@ -307,3 +327,5 @@ if __name__ == "__main__":
 
     check(1, 8, 4, "a4")  # This has every glaze and every picture.
     check(2, 2, 16, "letter", "--one-glaze")
+    for paper in PAPERS:
+        check_longest_footer(paper)
