@@ -148,3 +148,38 @@ test "a puzzle has one code, on every page, in any folder and on either paper" (
     expect endings.all(ending => ending == " · Puzzle {code}")
   })
 }
+
+test "a new puzzle replaces one with a code or without, and the code isn't printed" with scenarios {
+  set_time_limit(120s)
+  without_code = "<svg xmlns='http://www.w3.org/2000/svg'><text>Sort the Broken Plates · "
+    + "Print at actual size · Made with --seed 7 --plates 3 --shards 9 --paper a4</text></svg>\n"
+  in_use = CommandResult {
+    exit_code: 1,
+    stderr: "broken-plates: p already has a puzzle (see --replace)\n",
+  }
+
+  listing = "--plates 3 --shards 9 --paper a4\n"
+    + "sheet-1.svg\nsheet-2.svg\nsheet-3.svg\nmat.svg\nkey-1.svg\nkey-2.svg\nkey-3.svg\n"
+
+  seed = each(34, 86)
+  with_tool(() => {
+    if seed == 34 {
+      expect run_command("p --seed 1") == CommandResult { stdout: "Made with --seed 1 {listing}" }
+    } else {
+      write_file("p/mat.svg", without_code)
+    }
+
+    expect run_command("p --seed {seed}") == in_use
+    expect run_command("p --seed {seed} --replace")
+      == CommandResult { stdout: "Made with --seed {seed} {listing}" }
+  })
+}
+
+test "it prints the glaze and the paper among the options" with scenarios {
+  options = "--seed 41 {small} --one-glaze --paper letter"
+  with_tool(() => {
+    expect run_command("p {options}") == CommandResult {
+      stdout: "Made with {options}\nsheet-1.svg\nsheet-2.svg\nmat.svg\nkey-1.svg\nkey-2.svg\n",
+    }
+  })
+}
