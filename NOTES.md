@@ -7,11 +7,14 @@ None.
 1. The printed shards and the one withheld cover every plate exactly once, with no gap and no overlap.
 2. Exactly one shard is missing, and only rebuilding the plates, or the key, tells which.
 3. Every shard can be cut out with scissors: none is a sliver.
-4. No two cracks in a puzzle match closely enough to be confused. With the rims in line, no crack that reaches the rim fits along another for its whole length.
-5. On a sheet, no shard touches another or runs into the margin.
+4. No two cracks in a puzzle match closely enough to be confused. With the rims in line, no crack that reaches the rim fits along another for its whole length. The cracks of false finds count too, but not their copies on the other finds pages.
+5. On a sheet or a finds page, no shard or find touches another or runs into the margin.
 6. The key tells the truth: a number there marks the same shard, with the same decoration, as on the sheets.
 7. A folder never holds pages of two different puzzles.
 8. Pages with the same code belong to the same puzzle, but for rare chance, and one puzzle's pages never differ in their codes.
+9. With finds, exactly one find completes the incomplete plate, in both outline and decoration, and it's the one that the key names.
+10. The finds pages don't tell which plate is incomplete, or which letter is right. Over many seeds, any one letter, or any one rank by length of outline or by area, is right about one time in N.
+11. Every find can be cut out with scissors: none is a sliver.
 
 ## Other rules
 - A plate is 170 mm across, and the key shows it at that size.
@@ -29,9 +32,16 @@ None.
 - A sliver is merged into the smallest neighbor with which it can be cut out. If there's none, the crack that made it is dropped.
 - If a matching crack has no room for a new shape, its plate is broken afresh.
 - There are at most 8 plates because each has its own picture, and at most 16 printed shards of each because shorter cracks run out of distinct shapes.
-- Every footer ends with ` · Puzzle ` and the code, which is six characters from 0 to 9 and A to F. Any change to the cracks, the decoration, the numbering or the withheld shard changes it. The folder, the paper and the shards' places on the sheets don't.
-- A footer is one line inside the margins. With a very long seed, its type is a little smaller.
-- A folder that has mat.svg, sheet-N.svg or key-N.svg is refused. `--replace` removes those files first, so a run that's cut short can leave a puzzle with pages missing. No file is ever saved over.
+- With finds, the missing shard reaches the rim, and covers at most a quarter of its plate. Touching the rim at just a corner isn't reaching it.
+- A false find has the missing shard's rim and junctions, and a new course for every one of its cracks. It lies within the plate. So that it gives nothing away, it also covers at most a quarter, and would leave no neighbor a sliver.
+- Of any two finds laid in the gap, with their rims and junctions in place, each has a place on its outline that's at least 4 mm from the other's outline.
+- Each plate has one finds page, numbered and named as in the key. All have the same outlines, letters, turns and places, on either paper, and each shows what its own plate has where the gap would be.
+- Finds are turned, spaced and kept from the margins as shards are. Each has its letter, upright and underlined, and no number.
+- With finds, the mat's last step sends children to ask for them, and the mat has a blank for the letter. Every key page gives the letter, and no other page does.
+- `--finds N` follows `--shards N` in the footers and the output, which lists the finds pages between the sheets and the mat.
+- Every footer ends with ` · Puzzle ` and the code, which is six characters from 0 to 9 and A to F. Any change to the cracks, the decoration, the numbering, the withheld shard, or the finds' outlines or letters changes it. The folder, the paper and the places of shards and finds on their pages don't.
+- A footer is one line inside the margins. With a very long seed or many options, its type is a little smaller.
+- A folder that has mat.svg, sheet-N.svg, finds-N.svg or key-N.svg is refused, whether or not the run has `--finds`. `--replace` removes those files first, so a run that's cut short can leave a puzzle with pages missing. No file is ever saved over.
 - If something has one of those names but not a puzzle's footer, the folder is refused even with `--replace`, and nothing is removed. A page that was edited but still has the footer counts as a page, and so does an earlier one whose footer has no code.
 - A link that has one of those names and leads out of the folder stops the run.
 - What the command prints doesn't give the answer, and has no code.
