@@ -11,7 +11,7 @@ pub data NotAPage { name: Text }
 fn is_page_name(name: Str) -> Bool {
   if name == "mat.svg" { return true }
   (kind, some(number)) = (name.strip_suffix(".svg") else return false).cut('-') else return false
-  (kind == "sheet" or kind == "key") and number.parse_digits(10) is not none
+  (kind == "sheet" or kind == "finds" or kind == "key") and number.parse_digits(10) is not none
 }
 
 // An earlier puzzle's pages all go before any new one is saved, since a sheet that was left over
@@ -84,6 +84,8 @@ test is_page_name {
   "mat.svg"          => true
   "sheet-12.svg"     => true
   "key-1.svg"        => true
+  "finds-3.svg"      => true
+  "finds.svg"        => false
   "key-.svg"         => false
   "key-old.svg"      => false
   "sheet-1.svg.bak"  => false

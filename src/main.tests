@@ -14,7 +14,10 @@ const earlier_page: Str = "Sort the Broken Plates · Print at actual size · Mad
 // The contents of each page in out/.
 fn pages_in_folder() -> List<Text> {
   var names: List<Text> = ["mat.svg"]
-  for number in 1..=12 { names += ["sheet-{number}.svg", "key-{number}.svg"] }
+  for number in 1..=12 {
+    names += ["sheet-{number}.svg", "finds-{number}.svg", "key-{number}.svg"]
+  }
+
   names.filter_map(name => read_file("out/{name}"))
 }
 
@@ -85,7 +88,7 @@ test "two runs into one folder act as if one came after the other" with scenario
 }
 
 test "any one page of an earlier puzzle is enough to refuse the folder" with scenarios {
-  page = each("mat.svg", "sheet-1.svg", "sheet-12.svg", "key-2.svg", "key-8.svg")
+  page = each("mat.svg", "sheet-1.svg", "sheet-12.svg", "finds-1.svg", "key-2.svg", "key-8.svg")
   scenarios.run(main, autostart: false, files: [("out/{page}", earlier_page)], () => {
     expect run_command("out {tiny} --seed 1").exit_code == 1
     expect pages_in_folder() == [earlier_page]
@@ -94,7 +97,7 @@ test "any one page of an earlier puzzle is enough to refuse the folder" with sce
 
 test "a run that's cut short never leaves pages of two puzzles" with scenarios {
   set_time_limit(120s)
-  earlier = ["key-1.svg", "key-3.svg", "mat.svg", "sheet-1.svg", "sheet-3.svg"]
+  earlier = ["finds-2.svg", "key-1.svg", "key-3.svg", "mat.svg", "sheet-1.svg", "sheet-3.svg"]
   with_tool(() => {
     for name in earlier { write_file("out/{name}", earlier_page) }
     var exit_code = -1
@@ -113,6 +116,7 @@ test "something that's only named like a page is refused, and nothing is removed
   (name, path) = each(
     ("key-2024.svg", "key-2024.svg"),
     ("key-1.svg", "key-1.svg"),
+    ("finds-2024.svg", "finds-2024.svg"),
     ("sheet-01.svg", "sheet-01.svg"),
     ("sheet-13.svg", "sheet-13.svg/in-a-folder"),
   )
@@ -181,5 +185,25 @@ test "it prints the glaze and the paper among the options" with scenarios {
     expect run_command("p {options}") == CommandResult {
       stdout: "Made with {options}\nsheet-1.svg\nsheet-2.svg\nmat.svg\nkey-1.svg\nkey-2.svg\n",
     }
+  })
+}
+
+test "an earlier puzzle's finds are refused or replaced by a run that has none" with scenarios {
+  earlier = "<svg xmlns='http://www.w3.org/2000/svg'><text>Sort the Broken Plates · "
+    + "Print at actual size · Made with --seed 7 --plates 5 --shards 9 --finds 2 --paper a4 · "
+    + "Puzzle 3FA9C2</text></svg>\n"
+  with_tool(() => {
+    write_file("p/finds-5.svg", earlier)
+    expect run_command("p --seed 1") == CommandResult {
+      exit_code: 1,
+      stderr: "broken-plates: p already has a puzzle (see --replace)\n",
+    }
+
+    expect run_command("p --seed 1 --replace") == CommandResult {
+      stdout: "Made with --seed 1 --plates 3 --shards 9 --paper a4\n"
+        + "sheet-1.svg\nsheet-2.svg\nsheet-3.svg\nmat.svg\nkey-1.svg\nkey-2.svg\nkey-3.svg\n",
+    }
+
+    expect read_file("p/finds-5.svg") is none
   })
 }
