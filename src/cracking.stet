@@ -144,8 +144,7 @@ fn merge_slivers(edit plate: Plate) -> Bool {
   loop {
     sliver = plate.shards.find_where(shard => is_sliver(shard)) else return true
     var best: Crack? = none, best_area = F64.infinity()
-    for crack in plate.cracks() {
-      if crack.shard != sliver and crack.neighbor != sliver { continue }
+    for crack in plate.cracks_around(sliver) {
       joined = plate.outline_without(crack) else continue
       if geometry.area(joined) < best_area and not is_sliver(joined) {
         best = crack

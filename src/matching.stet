@@ -14,7 +14,7 @@ const tries_per_crack = 600
 const tries_until_boldest = 100.0
 
 // What's compared of a crack: its shape as a whole, and how it runs from each end on the rim.
-type Profile { shape: Shape, courses: List<Course> }
+pub type Profile { shape: Shape, courses: List<Course> }
 
 fn Profile.of(plate: Plate, path: [Edge]) -> Profile {
   Profile { shape: Shape.of(path), courses: rims.courses(plate, path) }
@@ -39,13 +39,19 @@ fn profiles_of_cracks(all: [Plate]) -> List<Profile> {
   all.flat_map(plate => plate.cracks().map(crack => Profile.of(plate, crack.path)))
 }
 
-pub fn has_look_alikes(all: [Plate]) -> Bool {
-  // No pair is skipped, whether it's on one plate or on two.
-  claim result == any i, profile in profiles_of_cracks(all) {
-    any j in 0..i { look_alike(profile, profiles_of_cracks(all)[j]) }
+pub fn profiles_around(plate: Plate, shard: Size) -> List<Profile> {
+  plate.cracks_around(shard).map(crack => Profile.of(plate, crack.path))
+}
+
+// A false crack is one that's printed, but isn't on any of the plates.
+pub fn has_look_alikes(all: [Plate], false_cracks: [Profile] = []) -> Bool {
+  // No pair is skipped, whether it's on one plate, on two or on none.
+  spec compared = profiles_of_cracks(all) + false_cracks
+  claim result == any i, profile in compared {
+    any j in 0..i { look_alike(profile, compared[j]) }
   }
 
-  profiles = profiles_of_cracks(all)
+  profiles = profiles_of_cracks(all) + false_cracks
   for i, profile in profiles {
     if profiles[..i].any(earlier => look_alike(profile, earlier)) { return true }
   }
@@ -67,6 +73,20 @@ pub fn make_distinct(edit rng: Rng, edit plate: Plate, others: [Plate]) -> Bool 
       profile = redraw(edit rng, edit plate, crack, seen) else return false
     }
 
+    seen.push(profile)
+  }
+
+  true
+}
+
+// Gives each of a shard's cracks a new course, which looks like no other of them and no crack of
+// `others`. Returns false if one of them has no room for a new shape.
+pub fn redraw_around(edit rng: Rng, edit plate: Plate, shard: Size, others: [Plate]) -> Bool {
+  claim plate.rim == (old plate).rim and plate.shards.size == (old plate).shards.size
+
+  var seen = profiles_of_cracks(others)
+  for crack in plate.cracks_around(shard) {
+    profile = redraw(edit rng, edit plate, crack, seen) else return false
     seen.push(profile)
   }
 

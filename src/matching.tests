@@ -299,3 +299,26 @@ test "a rough copy of a crack's start matches just when the slow model says so" 
     expect not confusable(short, long) and not confusable(long, short)
   }
 }
+
+test "redrawing around a shard gives new courses to its cracks alone" (seed: u32) {
+  var rng = random.new(seed)
+  original = copy puzzles.make(edit rng, 2, 5).plates[0]
+  shard = rng.below(original.shards.size)
+  var redrawn = copy original
+  expect redraw_around(edit rng, edit redrawn, shard, [original])
+
+  around = redrawn.cracks_around(shard)
+  expect Set.of(redrawn.cracks().filter(crack => not original.cracks().has(crack)))
+    == Set.of(around)
+  expect Set.of(around.map(crack => crack.ends()))
+    == Set.of(original.cracks_around(shard).map(crack => crack.ends()))
+  expect not has_look_alikes([original], profiles_around(redrawn, shard))
+}
+
+test "a false crack may match neither a real one nor another false one" {
+  long = path([(85, 0), (70, 8), (55, 0), (40, 8), (5, 0)])
+  plate = forked(long, 30, 70)
+  expect not has_look_alikes([plate], [on_plate(zigzag())])
+  expect has_look_alikes([plate], [on_plate(zigzag()), on_plate(zigzag())])
+  expect has_look_alikes([plate], [on_plate(each(long, path([(85, 0), (70, 8), (55, 0)])))])
+}

@@ -91,6 +91,10 @@ pub fn Plate.redraw(edit self, crack: Crack, path: [Edge]) -> Bool {
   true
 }
 
+pub fn Plate.cracks_around(self, shard: Size) -> List<Crack> {
+  @cracks().filter(crack => crack.shard == shard or crack.neighbor == shard)
+}
+
 // Lists each crack once, with the earlier of its shards as `shard`.
 pub fn Plate.cracks(self) -> List<Crack> {
   var owners = Map<Edge, Size>()
