@@ -56,12 +56,13 @@ fn versions_of(
   shard: Size,
   count: FindCount,
 ) -> List<Plate>? {
-  var versions = List<Plate>()
+  var versions = List<Plate>(), drawn = copy all
   for _ in 0..count * tries_per_find {
     var version = copy all[incomplete]
-    if not matching.redraw_around(edit rng, edit version, shard, all + versions) { return none }
+    if not matching.redraw_around(edit rng, edit version, shard, drawn) { return none }
     if may_be_missing(version, shard)
         and versions.all(other => plainly_differ(version.shards[shard], other.shards[shard])) {
+      drawn.push(version)
       versions.push(version)
       if versions.size == count { return versions }
     }

@@ -1,6 +1,7 @@
 // A whole puzzle: several broken plates, their shards mixed, and one shard withheld.
 import random { Rng }
 import ./cracking
+import ./finds { Find, FindCount }
 import ./geometry { Edge }
 import ./matching
 import ./plates { Plate }
@@ -13,21 +14,26 @@ pub type PlateCount = Int where 2 <= it <= 8, "must be from 2 to 8"
 pub type ShardCount = Int where 3 <= it <= 16, "must be from 3 to 16"
 
 const tries_per_plate = 200
+const tries_for_finds = 200
 
 // Names one shard of one plate, by their positions.
 pub data Piece { plate: Size, shard: Size }
 
-// The printed pieces are in the order of their numbers.
+// The printed pieces are in the order of their numbers, and any finds in that of their letters.
 pub type Puzzle {
   pub readonly plates: List<Plate>,
   pub readonly printed: List<Piece>,
   pub readonly withheld: Piece,
+  pub readonly finds: List<Find>,
 }
   claim is_shard_of(@plates, @withheld)
   claim all_but_one(@plates, @printed, @withheld)
-  claim is_fair(@plates)
+  claim is_fair(@plates, false_finds(@finds, @plates[@withheld.plate].shards[@withheld.shard]))
+  claim @finds.is_empty()
+    or has_one_answer(@finds, @plates[@withheld.plate].shards[@withheld.shard])
+  claim finds.are_fair(@finds)
 
-// No way was found to break a plate without a sliver or two matching cracks.
+// No way was found to break a plate without a sliver or two matching cracks, or to make finds.
 pub type NoRoom {}
 
 spec fn is_shard_of(all: [Plate], piece: Piece) -> Bool {
@@ -42,14 +48,28 @@ spec fn all_but_one(all: [Plate], printed: [Piece], withheld: Piece) -> Bool {
   }
 }
 
-fn is_fair(all: [Plate]) -> Bool {
+fn is_fair(all: [Plate], wrong: [Find] = []) -> Bool {
+  false_cracks = wrong.flat_map(find => matching.profiles_around(find.plate, find.shard))
   all.all(plate => plate.shards.all(shard => not scissors.is_sliver(shard)))
-    and not matching.has_look_alikes(all)
+    and not matching.has_look_alikes(all, false_cracks)
+}
+
+fn false_finds(offered: [Find], gap: [Edge]) -> List<Find> {
+  offered.filter(find => find.outline() != gap)
+}
+
+fn has_one_answer(offered: [Find], gap: [Edge]) -> Bool {
+  offered.count(find => find.outline() == gap) == 1
 }
 
 // Each plate has `printed_each` printed shards, so counting them doesn't give the answer away. The
 // incomplete plate is broken into one more.
-pub fn make(edit rng: Rng, plate_count: PlateCount, printed_each: ShardCount) -> Puzzle {
+pub fn make(
+  edit rng: Rng,
+  plate_count: PlateCount,
+  printed_each: ShardCount,
+  find_count: FindCount? = none,
+) -> Puzzle {
   claim if succeeds {
     result.plates.size == plate_count and every at, plate in result.plates {
       plate.rim == Plate.round().rim
@@ -57,18 +77,53 @@ pub fn make(edit rng: Rng, plate_count: PlateCount, printed_each: ShardCount) ->
     }
   }
 
-  incomplete = rng.below(plate_count)
-  withheld = Piece { plate: incomplete, shard: rng.below(printed_each + 1) }
+  claim if succeeds { result.finds.size == (find_count else 0) }
 
-  var all = List<Plate>()
-  for at in 0..plate_count {
-    plate = next_plate(edit rng, printed_each + if at == incomplete { 1 } else { 0 }, all)
-    all.push(plate)
+  incomplete = rng.below(plate_count)
+  var withheld = Piece { plate: incomplete, shard: rng.below(printed_each + 1) }
+
+  // If there's no room for finds, every plate is broken afresh. Later plates have bolder cracks, so
+  // the incomplete one would stand out if it alone were done again.
+  for _ in 0..tries_for_finds {
+    var all = List<Plate>(), offered = List<Find>()
+    for at in 0..plate_count {
+      plate = next_plate(edit rng, printed_each + if at == incomplete { 1 } else { 0 }, all)
+      all.push(plate)
+    }
+
+    if find_count is some(count) {
+      offered = finds.make(edit rng, all, incomplete, count) else continue
+
+      // Nothing may be redrawn or tried again after this draw, or some finds would be likelier.
+      right = offered[rng.below(count)]
+      all[incomplete] = right.plate
+      withheld.shard = right.shard
+    }
+
+    return checked(edit rng, all, withheld, offered)
   }
 
-  if not is_fair(all) { panic("a sliver or a pair of matching cracks got through") }
+  fail NoRoom {}
+}
+
+fn checked(
+  edit rng: Rng,
+  take all: List<Plate>,
+  withheld: Piece,
+  take offered: List<Find>,
+) -> Puzzle {
+  gap = all[withheld.plate].shards[withheld.shard]
+  if not is_fair(all, false_finds(offered, gap)) {
+    panic("a sliver or a pair of matching cracks got through")
+  }
+
+  if not finds.are_fair(offered) { panic("an unfair find got through") }
+  if not offered.is_empty() and not has_one_answer(offered, gap) {
+    panic("there isn't just one find that fits")
+  }
+
   printed = mix(edit rng, all, withheld)
-  Puzzle { plates: all, printed, withheld }
+  Puzzle { plates: all, printed, withheld, finds: offered }
 }
 
 fn next_plate(edit rng: Rng, shard_count: Size, earlier: [Plate]) -> Plate {
@@ -105,6 +160,14 @@ fn mix(edit rng: Rng, all: [Plate], withheld: Piece) -> List<Piece> {
 }
 
 pub fn Puzzle.outline(self, piece: Piece) -> [Edge] { @plates[piece.plate].shards[piece.shard] }
+
+// The position of the find that completes the plate, or none if there are no finds.
+pub fn Puzzle.right_find(self) -> Size? {
+  claim (result is none) == @finds.is_empty()
+  claim every at, find in @finds { (find.outline() == @outline(@withheld)) == (result == at) }
+
+  @finds.find_where(find => find.outline() == @outline(@withheld))
+}
 
 // Numbers follow the mixed order, and the withheld shard has the last, so that neither a number nor
 // a gap among them is a clue.

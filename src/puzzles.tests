@@ -22,9 +22,10 @@ test "the printed shards and the withheld one cover each plate once" (
   seed: u32,
   plate_count: FewPlates,
   printed_each: FewShards,
+  find_count: FindCount?,
 ) {
   var rng = random.new(seed)
-  puzzle = make(edit rng, plate_count, printed_each)
+  puzzle = make(edit rng, plate_count, printed_each, find_count)
   pieces = puzzle.printed + [puzzle.withheld]
   for _ in 0..300 {
     (plate, x, y) = (rng.below(plate_count), rng.float() * 180.0 - 90.0, rng.float() * 180.0 - 90.0)
@@ -38,9 +39,10 @@ test "counting a plate's shards, or reading their numbers, tells nothing" (
   seed: u32,
   plate_count: FewPlates,
   printed_each: FewShards,
+  find_count: FindCount?,
 ) {
   var rng = random.new(seed)
-  puzzle = make(edit rng, plate_count, printed_each)
+  puzzle = make(edit rng, plate_count, printed_each, find_count)
   for plate in 0..plate_count {
     expect puzzle.printed.count(piece => piece.plate == plate) == printed_each
   }
@@ -66,6 +68,35 @@ test "the last check refuses a sliver, and a plate that's broken like another" {
   strip = Plate.unbroken(shapes.box(80, 5)) else panic("a box is one piece")
   expect is_fair([plate])
   expect not is_fair([plate, strip]) and not is_fair([plate, plate])
+}
+
+test "the last check refuses a false find with a real crack, and finds with no answer or two" {
+  var rng = random.new(1)
+  puzzle = make(edit rng, 2, 4, 3)
+  gap = puzzle.outline(puzzle.withheld)
+  wrong = false_finds(puzzle.finds, gap)
+  expect wrong.size == 2 and is_fair(puzzle.plates, wrong) and has_one_answer(puzzle.finds, gap)
+  expect not is_fair(puzzle.plates, puzzle.finds)
+  expect not has_one_answer(wrong, gap) and not has_one_answer(puzzle.finds + puzzle.finds, gap)
+}
+
+// Each count is expected to be 30, and is allowed three and a half standard deviations.
+test "no letter, and no rank by length or area, is right more often than another" {
+  set_time_limit(120s)
+  count = each(2, 3, 4)
+  var by_letter = List.filled(count, 0), by_length = copy by_letter, by_area = copy by_letter
+  for seed in 0..30 * count {
+    var rng = random.new(seed)
+    puzzle = make(edit rng, 2, 4, count)
+    gap = puzzle.outline(puzzle.withheld)
+    outlines = puzzle.finds.map(find => copy find.outline())
+    by_letter[puzzle.right_find() else panic("there are finds")] += 1
+    by_length[outlines.count(other => geometry.length(other) < geometry.length(gap))] += 1
+    by_area[outlines.count(other => geometry.area(other) < geometry.area(gap))] += 1
+  }
+
+  leeway = 3.5 * (30.0 * (1.0 - 1.0 / F64(count))).sqrt()
+  for times in by_letter + by_length + by_area { expect F64(times).is_near(30.0, leeway) }
 }
 
 // The footer of a key that was made with the same options as every other here.
