@@ -3,6 +3,7 @@ import codec
 import markup
 import random { Rng }
 import sha256 { Sha256 }
+import ./finds
 import ./geometry { Edge, Vector }
 import ./packing { Placement, Room }
 import ./paintings { Painting }
@@ -34,8 +35,8 @@ pub fn Edition.new(
   Edition { puzzle, paintings, paper, recipe, code }
 }
 
-// Six hex digits that tell one puzzle from another. They come from the plates and shards as they're
-// drawn, and not from the choices behind them, which a later version may draw differently.
+// Six hex digits that tell one puzzle from another. They come from the plates, shards and finds as
+// they're drawn, and not from the choices behind them, which a later version may draw differently.
 fn code_of(puzzle: Puzzle, painted: [Painting]) -> Text {
   var hash = Sha256.new()
   for plate, painting in painted { hash.add(painting.draw(plate).xml()) }
@@ -44,6 +45,8 @@ fn code_of(puzzle: Puzzle, painted: [Painting]) -> Text {
   for piece in puzzle.printed + [puzzle.withheld] {
     hash.add("\n{puzzle.number(piece)} {piece.plate} {points(puzzle.outline(piece))}")
   }
+
+  for at, find in puzzle.finds { hash.add("\n{finds.letter(at)} {points(find.outline())}") }
 
   codec.hex(hash.digest()[..3]).upper_ascii()
 }
@@ -70,8 +73,8 @@ fn Paper.room(self) -> Room {
   }
 }
 
-// The footer's font size, which is smaller if a very long seed would take it into the margin. In a
-// wide font such as DejaVu Sans, its characters average up to 0.52 of that size.
+// The footer's font size, which is smaller if the seed and options would take it into the margin.
+// In a wide font such as DejaVu Sans, its characters average up to 0.52 of that size.
 fn Paper.footer_size(self, footer: Str) -> F64 {
   min(2.6, (@width - 2.0 * margin) / (0.53 * F64(footer.char_count()))).round_to(2)
 }
@@ -94,42 +97,65 @@ pub fn Edition.sheets(self, edit rng: Rng) -> List<Page> {
     var shards = List<Html>(), shown = List<Size>()
     for at, piece in @puzzle.printed {
       if placements[at].sheet != sheet { continue }
-      shards.push(@loose_shard(piece, placements[at]))
+      number = @puzzle.number(piece)
+      shards.push(loose_shard(number, "{number}", piece.plate, outlines[at], placements[at]))
       shown.push_unique(piece.plate)
     }
 
-    wholes = shown.map(plate => @whole_plate(plate))
-    body: Html = """
-      <defs>{wholes}</defs>
-      <g transform='translate({margin} {margin + header_height})'>{shards}</g>
-      """
     @page(
       "sheet-{sheet + 1}.svg",
       "Shards: sheet {sheet + 1} of {count}",
       "Cut out each shard along its black line.",
-      body,
+      @cutouts(shown, shards),
     )
   })
+}
+
+// One page for each plate, if there are finds. These differ in nothing but the plate.
+pub fn Edition.finds(self) -> List<Page> {
+  if @puzzle.finds.is_empty() { return [] }
+
+  List.filled_by(@puzzle.plates.size, plate => {
+    var shards = List<Html>()
+    for at, find in @puzzle.finds {
+      shards.push(loose_shard(at, finds.letter(at), plate, find.outline(), find.placement))
+    }
+
+    @page(
+      "finds-{plate + 1}.svg",
+      "Finds {plate + 1} of {@puzzle.plates.size}: the {@paintings[plate].name()} plate",
+      "Cut out each find along its black line, and try it in the gap.",
+      @cutouts([plate], shards),
+    )
+  })
+}
+
+// Puts loose shards in a page's room. `shown` lists the plates that they come from.
+fn Edition.cutouts(self, shown: [Size], shards: List<Html>) -> Html {
+  wholes = shown.map(plate => @whole_plate(plate))
+  """
+    <defs>{wholes}</defs>
+    <g transform='translate({margin} {margin + header_height})'>{shards}</g>
+    """
 }
 
 fn Edition.whole_plate(self, plate: Size) -> Html {
   "<g id='plate-{plate}'>{@paintings[plate].draw(plate)}</g>"
 }
 
-// The number is upright on the sheet, so it doesn't show which way up the shard goes.
-fn Edition.loose_shard(self, piece: Piece, placement: Placement) -> Html {
-  number = @puzzle.number(piece)
-  outline = @puzzle.outline(piece)
+// The number or letter is upright on the page, so it doesn't show which way up the shard goes.
+// `id` has to differ for each shard on a page.
+fn loose_shard(id: Int, label: Str, plate: Size, outline: [Edge], placement: Placement) -> Html {
   center = placement.center
 
   """
     <g class='shard'>
     <g transform='translate({center.x.round_to(2)} {center.y.round_to(2)}) rotate({placement.degrees})'>
-    <clipPath id='shard-{number}'><polygon points='{points(outline)}'/></clipPath>
-    <g clip-path='url(#shard-{number})'><use href='#plate-{piece.plate}'/></g>
+    <clipPath id='shard-{id}'><polygon points='{points(outline)}'/></clipPath>
+    <g clip-path='url(#shard-{id})'><use href='#plate-{plate}'/></g>
     <polygon points='{points(outline)}' fill='none' stroke='{ink}' stroke-width='0.4'/>
     </g>
-    {tag(number, placement.apply(scissors.roomiest_spot(outline).center), ink, "white", 1.0)}
+    {tag(label, placement.apply(scissors.roomiest_spot(outline).center), ink, "white", 1.0)}
     </g>
     """
 }
@@ -137,8 +163,9 @@ fn Edition.loose_shard(self, piece: Piece, placement: Placement) -> Html {
 // One page for each plate, which shows it assembled.
 pub fn Edition.key(self) -> List<Page> {
   withheld = @puzzle.withheld
-  answer =
+  var answer =
     "The {@paintings[withheld.plate].name()} plate is missing shard {@puzzle.number(withheld)}"
+  if @puzzle.right_find() is some(at) { answer += ", which is find {finds.letter(at)}" }
 
   List.filled_by(@puzzle.plates.size, plate => {
     body: Html = """
@@ -163,7 +190,8 @@ fn Edition.assembled(self, plate: Size) -> Html {
     halos.push(shape)
     if is_withheld { gap.push(shape) } else { lines.push(shape) }
     spot = scissors.roomiest_spot(outline).center
-    tags.push(tag(@puzzle.number(piece), spot, "white", if is_withheld { red } else { ink }, 1.4))
+    number = "{@puzzle.number(piece)}"
+    tags.push(tag(number, spot, "white", if is_withheld { red } else { ink }, 1.4))
   }
 
   // White beside each crack keeps it clear of the busy decoration.
@@ -178,14 +206,26 @@ fn Edition.assembled(self, plate: Size) -> Html {
 
 // The instructions, and a ring to rebuild a plate in.
 pub fn Edition.mat(self) -> Page {
+  has_finds = not @puzzle.finds.is_empty()
   steps = [
     "1. Sort the shards by their colors and patterns. They come from {@puzzle.plates.size} plates.",
     "2. Rebuild each plate in the ring. It helps to start with the rim.",
-    "3. One plate has a gap. Trace around it, and draw the missing shard.",
+    if has_finds {
+      "3. Ask for the finds of the plate with the gap, and try them in it."
+    } else {
+      "3. One plate has a gap. Trace around it, and draw the missing shard."
+    },
   ]
   var lines = List<Html>()
   for at, step in steps {
     lines.push("<text x='{margin}' y='{33 + 7 * at}'>{step}</text>")
+  }
+
+  if has_finds {
+    lines.push("""
+      <text x='{margin}' y='{@paper.height - 18.0}'>The find that fits has the letter</text>
+      <path d='M95 {@paper.height - 17.0}h20' stroke='{ink}' stroke-width='0.3'/>
+      """)
   }
 
   body: Html = """
@@ -210,11 +250,11 @@ fn points(outline: [Edge]) -> Text {
 }
 
 // The line under the number tells 6 from 9 once the shard is cut out.
-fn tag(number: Int, place: Vector, color: Str, ground: Str, scale: F64) -> Html {
+fn tag(label: Str, place: Vector, color: Str, ground: Str, scale: F64) -> Html {
   """
     <g class='tag' transform='translate({place.x.round_to(2)} {place.y.round_to(2)}) scale({scale})'>
     <circle r='3.3' fill='{ground}' stroke='{color}' stroke-width='0.25'/>
-    <text y='0.9' font-size='3' text-anchor='middle' fill='{color}'>{number}</text>
+    <text y='0.9' font-size='3' text-anchor='middle' fill='{color}'>{label}</text>
     <path d='M-1.3 1.7H1.3' stroke='{color}' stroke-width='0.25'/>
     </g>
     """

@@ -147,3 +147,43 @@ test "any one change to a puzzle changes its footer" (seed: u32) {
     expect footer(changed, repainted) != before
   }
 }
+
+test "a change to a false find's outline, or to the letters, changes the footer" (seed: u32) {
+  var rng = random.new(seed)
+  puzzle = make(edit rng, 2, 3, 3)
+  painted = paintings.choose(edit rng, 2, false)
+  wrong = [0, 1, 2].filter(at => puzzle.right_find() != at)
+
+  var relettered = copy puzzle, redrawn = copy puzzle
+  relettered.finds.swap(wrong[0], wrong[1])
+  edit find = redrawn.finds[wrong[rng.below(2)]]
+  crack = copy find.plate.cracks_around(find.shard)[0]
+  var path = copy crack.path
+  path[0].to.x += 1
+  path[1].from.x += 1
+  expect find.plate.redraw(crack, path)
+
+  before = footer(puzzle, painted)
+  expect footer(relettered, painted) != before and footer(redrawn, painted) != before
+}
+
+fn finds_without_code(puzzle: Puzzle, painted: [Painting]) -> List<Text> {
+  edition = pages.Edition(puzzle, copy painted, :a4, "")
+  edition.finds().map(page => copy page.svg.cut_text(" · Puzzle ").0)
+}
+
+test "the finds pages are the same whichever plate is incomplete and whichever find is right" (
+  seed: u32,
+) {
+  var rng = random.new(seed)
+  puzzle = make(edit rng, 2, 3, 3)
+  painted = paintings.choose(edit rng, 2, false)
+  before = finds_without_code(puzzle, painted)
+  for find in puzzle.finds {
+    var all = copy puzzle.plates
+    all[puzzle.withheld.plate] = find.plate
+    all.swap(0, 1)
+    withheld = Piece { plate: 1 - puzzle.withheld.plate, shard: find.shard }
+    expect finds_without_code(checked(edit rng, all, withheld, puzzle.finds), painted) == before
+  }
+}
