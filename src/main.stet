@@ -1,6 +1,7 @@
 import cli
 import io
 import random
+import ./finds { FindCount }
 import ./folders
 import ./pages { Edition, Page, Paper }
 import ./paintings
@@ -11,16 +12,18 @@ data Options {
   folder: cli.File,
   plates: PlateCount = 3,  // how many plates, from 2 to 8
   shards: ShardCount = 9,  // how many shards to print of each plate, from 3 to 16
-  one_glaze: Bool,         // paint every plate in the same colors, which is harder
-  paper: Paper = :a4,      // the size of the pages
-  seed: Int?,              // make this puzzle again, in place of a new one
-  replace: Bool,           // remove the pages of a puzzle that's already in FOLDER
+  finds: FindCount?,  // add a page of 2 to 4 finds for each plate, to pick the missing shard from
+  one_glaze: Bool,  // paint every plate in the same colors, which is harder
+  paper: Paper = :a4,  // the size of the pages
+  seed: Int?,  // make this puzzle again, in place of a new one
+  replace: Bool,  // remove the pages of a puzzle that's already in FOLDER
 }
 
 Options is cli.Cli {
   folder as "FOLDER",
   plates as "--plates N",
   shards as "--shards N",
+  finds as "--finds N",
   paper as "--paper",
   seed as "--seed N"
 }
@@ -37,16 +40,17 @@ claim before folders.save(folder, _, may_replace) {
 
 // The options that make the same puzzle again.
 fn Options.recipe(self, seed: Int) -> Text {
+  finds_option = if @finds is some(count) { " --finds {count}" } else { "" }
   glaze = if @one_glaze { " --one-glaze" } else { "" }
-  "--seed {seed} --plates {@plates} --shards {@shards}{glaze} --paper {@paper.name}"
+  "--seed {seed} --plates {@plates} --shards {@shards}{finds_option}{glaze} --paper {@paper.name}"
 }
 
 fn make_pages(options: Options, seed: Int) -> List<Page> {
   var rng = random.new(seed)
-  puzzle = puzzles.make(edit rng, options.plates, options.shards)
+  puzzle = puzzles.make(edit rng, options.plates, options.shards, options.finds)
   painted = paintings.choose(edit rng, options.plates, options.one_glaze)
   edition = Edition(puzzle, painted, options.paper, options.recipe(seed))
-  edition.sheets(edit rng) + [edition.mat()] + edition.key()
+  edition.sheets(edit rng) + edition.finds() + [edition.mat()] + edition.key()
 }
 
 fn main() -> u8 {

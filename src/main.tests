@@ -42,7 +42,17 @@ test "the options that it prints make the same puzzle again" with scenarios {
 }
 
 test "a wrong option exits with 2, and saves nothing" with scenarios {
-  wrong = each("--plates 1", "--plates 9", "--shards 2", "--shards 17", "--paper a3", "--seed x")
+  wrong = each(
+    "--plates 1",
+    "--plates 9",
+    "--shards 2",
+    "--shards 17",
+    "--paper a3",
+    "--seed x",
+    "--finds 0",
+    "--finds 1",
+    "--finds 5",
+  )
   with_tool(() => {
     refused = run_command("out {wrong}")
     expect refused.exit_code == 2 and refused.stderr.contains(wrong.cut(' ').0)
@@ -144,9 +154,9 @@ fn footer_endings(folder: Str, options: Str) -> List<Text> {
 
 test "a puzzle has one code, on every page, in any folder and on either paper" (seed: Int)
     with scenarios {
+  options = "{tiny} --seed={seed}{each("", " --finds 4")}"
   with_tool(() => {
-    endings = footer_endings("a", "{tiny} --seed={seed}")
-      + footer_endings("b", "{tiny} --seed={seed} --paper letter")
+    endings = footer_endings("a", options) + footer_endings("b", "{options} --paper letter")
     code = endings[0].trim_prefix(" · Puzzle ")
     expect code.size == 6 and code.bytes.all(digit => digit is '0'..='9' | 'A'..='F')
     expect endings.all(ending => ending == " · Puzzle {code}")
@@ -205,5 +215,44 @@ test "an earlier puzzle's finds are refused or replaced by a run that has none" 
     }
 
     expect read_file("p/finds-5.svg") is none
+  })
+}
+
+test "it lists the finds between the sheets and the mat, and replaces them" with scenarios {
+  set_time_limit(120s)
+  with_tool(() => {
+    expect run_command("p --seed 1 --finds 3") == CommandResult {
+      stdout: "Made with --seed 1 --plates 3 --shards 9 --finds 3 --paper a4\n"
+        + "sheet-1.svg\nsheet-2.svg\nsheet-3.svg\nfinds-1.svg\nfinds-2.svg\nfinds-3.svg\n"
+        + "mat.svg\nkey-1.svg\nkey-2.svg\nkey-3.svg\n",
+    }
+
+    expect run_command("p --seed 2 --plates 2 --finds 2 --replace") == CommandResult {
+      stdout: "Made with --seed 2 --plates 2 --shards 9 --finds 2 --paper a4\n"
+        + "sheet-1.svg\nsheet-2.svg\nfinds-1.svg\nfinds-2.svg\nmat.svg\nkey-1.svg\nkey-2.svg\n",
+    }
+
+    expect read_file("p/finds-3.svg") is none
+  })
+}
+
+test "it prints the finds after the shards, and before the glaze" with scenarios {
+  with_tool(() => {
+    expect run_command("p --finds 4 --paper letter --one-glaze --seed 41 --plates 2 --shards 6")
+      == CommandResult {
+        stdout: "Made with --seed 41 --plates 2 --shards 6 --finds 4 --one-glaze --paper letter\n"
+          + "sheet-1.svg\nsheet-2.svg\nfinds-1.svg\nfinds-2.svg\nmat.svg\nkey-1.svg\nkey-2.svg\n",
+      }
+  })
+}
+
+test "a run with finds leaves alone a drawing that's named like them" with scenarios {
+  with_tool(() => {
+    write_file("p/finds-2024.svg", "<svg>mine</svg>\n")
+    refused = run_command("p --seed 1 --finds 2 --replace")
+    expect refused.exit_code == 1
+      and refused.stdout == ""
+      and refused.stderr.contains("finds-2024.svg")
+    expect read_file("p/finds-2024.svg") == "<svg>mine</svg>\n"
   })
 }
