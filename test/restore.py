@@ -46,8 +46,12 @@ def is_inside(place, outline):
     return abs(sum(cmath.phase((b - place) / (a - place)) for a, b in edges(outline))) > math.pi
 
 
+def label(tag):
+    return tag.find("{*}text").text
+
+
 def number(tag):
-    return int(tag.find("{*}text").text)
+    return int(label(tag))
 
 
 def read_key(folder):
@@ -69,15 +73,15 @@ def read_key(folder):
     return shards, paintings, withheld
 
 
-def check_sheet(name, shards, paintings):
-    """Returns the numbers on the sheet."""
+def check_sheet(name, shards, paintings, read=number):
+    """Returns the numbers on the sheet, or whatever else is `read` from its tags."""
     page = xml.parse(name).getroot()
     width, height = map(float, page.get("viewBox").split()[2:])
     assert (page.get("width"), page.get("height")) == (f"{width:g}mm", f"{height:g}mm")
     room, numbers, placed = page.find("{*}g"), [], []
     for group, tag in room:
         clip, clipped, line = group
-        plate, outline = shards[number(tag)]
+        plate, outline = shards[read(tag)]
         assert corners(clip[0]) == corners(line) == outline, "the key has another shape"
         assert clipped.get("clip-path") == f"url(#{clip.get('id')})"
         assert clipped[0].get("href") == plate, "the key has another plate"
@@ -85,9 +89,11 @@ def check_sheet(name, shards, paintings):
         assert abs(cmath.phase(moved(group, 1) - moved(group, 0))) > math.radians(19)
 
         on_page = tuple(moved(room, moved(group, corner)) for corner in outline)
-        assert is_inside(moved(room, moved(tag, 0)), on_page), "a number is off its shard"
+        tag_center = moved(room, moved(tag, 0))
+        assert is_inside(tag_center, on_page), "a number is off its shard"
+        assert distance(tag_center, edges(on_page)) > 6.98, "a shard is too narrow"
         assert all(10 < p.real < width - 10 and 24 < p.imag < height - 15 for p in on_page)
-        numbers.append(number(tag))
+        numbers.append(read(tag))
         placed.append(on_page)
 
     ids = [element.get("id") for element in page.iter() if element.get("id")]
@@ -208,8 +214,8 @@ def read_code(folder, recipe):
     return match[1]
 
 
-def check(seed, plate_count, printed_each, *more):
-    """Returns the puzzle's code."""
+def check(seed, plate_count, printed_each, *more, false_cracks=lambda *_: []):
+    """Returns the puzzle's code. `false_cracks` gives any others that mustn't match."""
     folder = f"puzzle-{seed}-{plate_count}-{printed_each}"
     options = f"--seed {seed} --plates {plate_count} --shards {printed_each}".split() + list(more)
     print(*options, flush=True)
@@ -236,6 +242,7 @@ def check(seed, plate_count, printed_each, *more):
         assert any(ends.count(end) >= 3 and abs(end) < 84.9 for end in ends), "no crack branches"
         every_crack += its_cracks
 
+    every_crack += false_cracks(folder, shards, paintings, withheld[0])
     assert can_be_laid_together(every_crack[0], tuple(p * 1j + 5 for p in every_crack[0]))
     for a, b in itertools.combinations(every_crack, 2):
         assert not can_be_laid_together(a, b), f"two cracks match: {a} {b}"
