@@ -16,7 +16,7 @@ import xml.etree.ElementTree as xml
 
 sys.dont_write_bytecode = True
 import browser
-from restore import corners, distance, edges, is_inside, moved, number
+from restore import corners, distance, edges, is_inside, label, moved, number
 
 PAPERS = {"a4": (210, 297), "letter": (215.9, 279.4)}
 WHITE = (255, 255, 255)
@@ -245,7 +245,7 @@ def plate_name(bare):
     return f"{color_name(main)} {picture_name(bare, check_bands(bare) - 2)}"
 
 
-def check_answer(keys, is_one_glaze):
+def check_answer(keys, is_one_glaze, letter):
     """Every page of the key names the plate that's drawn with a gap, and the number in that gap."""
     names = [plate_name(key.bare) for key in keys]
     assert len({name.split()[0] for name in names}) == (1 if is_one_glaze else len(keys))
@@ -258,6 +258,8 @@ def check_answer(keys, is_one_glaze):
         if is_red(key.seen.at(key.seen.center + moved(tag, 0) - 4j))
     ]
     answer = f"The {incomplete} plate is missing shard {missing}"
+    if letter:
+        answer += f", which is find {letter}"
     for at, (name, key) in enumerate(zip(names, keys)):
         assert words(key.page)[:2] == [
             f"Key {at + 1} of {len(keys)}: the {name} plate",
@@ -281,9 +283,9 @@ def make(seed, plate_count, printed_each, paper, *more):
     return folder
 
 
-def check_longest_footer(paper):
+def check_longest_footer(paper, *more):
     """It stays inside the margins even in a wide font, with a code that's all of the widest digit."""
-    name = make(-2 ** 63, 8, 16, paper, "--one-glaze") + "/mat.svg"
+    name = make(-2 ** 63, 8, 16, paper, "--one-glaze", *more) + "/mat.svg"
     page = xml.parse(name)
     footer = page.findall("{*}text")[-1]
     footer.text = footer.text[:-6] + "DDDDDD"
@@ -297,7 +299,15 @@ def check_longest_footer(paper):
     assert 9.9 < min(xs) and max(xs) < seen.width - 10, f"a footer is from {min(xs)} to {max(xs)}"
 
 
+def right_letter(pages):
+    """Returns the letter of the find with the outline of the key's gap, if there are finds."""
+    [gap] = [corners(gap) for page in pages for gap in page.findall(".//*[@class='withheld']/*")]
+    shards = [shard for page in pages for shard in page.findall(".//*[@class='shard']")]
+    return next((label(tag) for group, tag in shards if corners(group[-1]) == gap), None)
+
+
 def check(seed, plate_count, printed_each, paper, *more):
+    """Returns each page's elements, and how it was drawn, by the file's name."""
     folder = make(seed, plate_count, printed_each, paper, *more)
     names = sorted(glob.glob(f"{folder}/*.svg"))
     key_names = [name for name in names if "/key-" in name]
@@ -311,20 +321,24 @@ def check(seed, plate_count, printed_each, paper, *more):
 
     for name, page in pages.items():
         check_words(page, prints[name])
-        if "/sheet-" in name:
+        if "/sheet-" in name or "/finds-" in name:
             check_sheet(page, prints[name], keys)
     for key in keys.values():
         check_key(key)
-    check_answer(list(keys.values()), "--one-glaze" in more)
+    check_answer(list(keys.values()), "--one-glaze" in more, right_letter(pages.values()))
     check_mat(pages[f"{folder}/mat.svg"], prints[f"{folder}/mat.svg"], plate_count)
+    return {os.path.basename(name): (page, prints[name]) for name, page in pages.items()}
 
 
-if __name__ == "__main__":
+def skip_without_chromium():
     if not browser.CHROMIUM:
         with open(os.environ["SKIP_FILE"], "w") as reason:
             reason.write("Chromium isn't installed")
         sys.exit()
 
+
+if __name__ == "__main__":
+    skip_without_chromium()
     check(1, 8, 4, "a4")  # This has every glaze and every picture.
     check(2, 2, 16, "letter", "--one-glaze")
     for paper in PAPERS:
