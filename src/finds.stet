@@ -30,6 +30,11 @@ pub fn letter(at: Size) -> Str { "ABCD"[at..at + 1] }
 // no others. It's none if no shard has room for that many.
 pub fn make(edit rng: Rng, all: [Plate], incomplete: Size, count: FindCount) -> List<Find>? {
   require incomplete < all.size
+  claim if result is some(made) {
+    made.size == count and every find in made {
+      is_version_of(find.plate, all[incomplete]) and find.placement.sheet == 0
+    }
+  }
 
   var shards = List.filled_by(all[incomplete].shards.size, shard => shard)
   rng.shuffle(edit shards)
@@ -48,6 +53,10 @@ pub fn make(edit rng: Rng, all: [Plate], incomplete: Size, count: FindCount) -> 
   none
 }
 
+spec fn is_version_of(plate: Plate, original: Plate) -> Bool {
+  plate.rim == original.rim and plate.shards.size == original.shards.size
+}
+
 // Copies of a plate that differ in the cracks around one shard.
 fn versions_of(
   edit rng: Rng,
@@ -56,6 +65,10 @@ fn versions_of(
   shard: Size,
   count: FindCount,
 ) -> List<Plate>? {
+  claim if result is some(made) {
+    made.size == count and every plate in made { is_version_of(plate, all[incomplete]) }
+  }
+
   var versions = List<Plate>(), drawn = copy all
   for _ in 0..count * tries_per_find {
     var version = copy all[incomplete]

@@ -112,6 +112,10 @@ fn checked(
   withheld: Piece,
   take offered: List<Find>,
 ) -> Puzzle {
+  claim result.plates == old all
+    and result.withheld == withheld
+    and result.finds.size == (old offered).size
+
   gap = all[withheld.plate].shards[withheld.shard]
   if not is_fair(all, false_finds(offered, gap)) {
     panic("a sliver or a pair of matching cracks got through")
