@@ -7,6 +7,7 @@ Build it with `stet build`, which writes tmp/main. Then:
     tmp/main puzzle                                        # three plates, nine shards of each
     tmp/main easy --plates 2 --shards 4 --paper letter
     tmp/main hard --plates 5 --shards 16 --one-glaze       # every plate in the same colors
+    tmp/main tray --finds 3                                # with finds, to pick the missing shard from
     tmp/main puzzle --seed 7 --replace                     # the same puzzle every time
 
 It takes 2 to 8 plates, and prints 3 to 16 shards of each. The folder gets these pages. Open them in a browser, and print them at actual size, on card if you have it.
@@ -14,6 +15,7 @@ It takes 2 to 8 plates, and prints 3 to 16 shards of each. The folder gets these
 | Page | What it's for |
 |-|-|
 | sheet-1.svg, … | The turned and numbered shards, to cut out. There's about one sheet for each plate. |
+| finds-1.svg, … | Only with `--finds`. One page for each plate, of lettered finds to cut out. |
 | mat.svg | The children's instructions, and a ring to rebuild a plate in. |
 | key-1.svg, … | Each plate assembled, with its shards numbered and the missing one in red. |
 
@@ -23,24 +25,36 @@ A puzzle has the same code on either paper, so its key and its mat suit both. Bu
 
 The exit code is 2 for a wrong option, and 1 if the puzzle couldn't be made or saved. NOTES.md has the measurements that were chosen.
 
+## Using the finds
+With `--finds 2`, `3` or `4`, children can finish the incomplete plate, by picking its missing shard from that many loose finds.
+
+1. Print the finds pages at actual size, like the sheets, and keep them at the desk. Each has its plate's name at the top, as in the key. If you cut them out beforehand, keep each page's finds in an envelope with that name.
+2. When a child names the plate with the gap, hand over that plate's page, even if it's the wrong plate. Every plate has one, and they don't show which plate is incomplete or which letter is right.
+3. The child cuts out the finds, tries each in the gap, and writes the letter on the mat. Just one fits. On another plate's page that letter has the right outline, but its decoration doesn't carry on across the cracks.
+4. Every page of the key has the answer, as in "The green butterfly plate is missing shard 28, which is find C".
+
+The same seed makes a different puzzle with finds, or with another number of them, so you can't add finds to a puzzle that's already printed. The finds are laid out alike on either paper.
+
 ## How sure it is
 The rules are numbered as in NOTES.md. The proofs don't promise that a run finds a puzzle, only what's true of one that it does find.
 
 **Proved**
 - **Cover (1).** Cracking, merging and redrawing lose no part of a plate and double none: at every point of a 0.01 mm grid, the shards' outlines together wind around it as often as the rim does, and the rim never changes. That means "covered exactly once" as long as no outline crosses itself or is inside out, which is checked at each change. That the rim is a 170 mm circle is only tested.
 - **One missing shard (2).** The list of shards to print has every shard once, apart from exactly one that's withheld. Each has its own number. Every plate has as many shards in that list as was asked for, so counting them tells nothing. Drawing the list on the pages is only tested.
+- **Finds (9).** There are as many as were asked for. Each is a shard of a plate that's covered in that way, and so lies within the rim. The find that's looked up for the key has exactly the missing shard's outline, and no other has, which rests on a check below. Drawing the finds, with their letters and decoration, is only tested.
 - **Pictures.** No two plates are given the same picture. That they look different is only tested.
 - **Packing (5).** The packer sets aside a patch of 1 mm squares for each shard. A new patch is inside the sheet's room, and shares no square with those that the sheet has on record. It isn't proved that no earlier patch is forgotten, or that a shard lies inside its patch, so the sheets are measured as well. That the room is the paper less its margins is only tested.
 - **The folder (7).** No file is ever saved over. Without `--replace` none is removed. With it, a file is only removed if it's in the folder that was named, has a page's name, and had a puzzle's footer when it was read. The folder is locked and then listed, and every page in that list is removed before the first new one is saved. If saving succeeds, every new page was written. Which names count as pages is only tested, and so is that the lock keeps two runs apart.
 
 **Checked on every run,** before anything is saved. The measuring behind these checks is only tested.
-- No shard is a sliver (3).
+- No shard or find is a sliver (3, 11).
+- Exactly one find has the missing shard's outline (9). All have the same rim and junctions, reach the rim, and cover at most a quarter of the plate. Of any two, each has a corner that's at least 4 mm from the other.
 - Each plate is broken by cracks that fork at least once.
-- No two cracks match (4). It's proved that every pair in the list of cracks is compared, and only tested that the list is complete. Whole cracks are compared in every way of laying one on the other. Two that reach the rim are also compared with their rims in line, where it's enough for one to lie along part of the other. Both comparisons err toward calling them a match. **No other fit to part of a crack counts,** so a short crack may still fit part of a long one away from the rim, or with the rims out of line.
-- The shards on a sheet are at least 3 mm apart, and 1 mm inside the margins (5).
+- No two cracks match, whether real or false (4). It's proved that every pair in the list of cracks is compared, and only tested that the list is complete. Whole cracks are compared in every way of laying one on the other. Two that reach the rim are also compared with their rims in line, where it's enough for one to lie along part of the other. Both comparisons err toward calling them a match. **No other fit to part of a crack counts,** so a short crack may still fit part of a long one away from the rim, or with the rims out of line.
+- The shards on a sheet, and the finds on their page, are at least 3 mm apart, and 1 mm inside the margins (5).
 
 **Only tested**
-- The limits of 14 mm, 6 mm, 30° and 1.5 mm are each tried from just inside and just outside. Tabs and inlets of many shapes are compared with a slow model, and so are cracks at the rim.
+- The limits of 14 mm, 6 mm, 30°, 1.5 mm, 4 mm and a quarter are each tried from just inside and just outside. Tabs and inlets of many shapes are compared with a slow model, and so are cracks at the rim.
 - test/restore.py reads nine puzzles' SVG files with geometry of its own. It checks the cover, forks, slivers, matching cracks to the full 1.5 mm (whole and at the rim), the margins, that shards are 3 mm apart, and that the sheets agree with the key (6).
 - test/look.py has Chromium draw two puzzles, and looks at the pixels. **It's skipped if Chromium isn't installed.** It checks that:
   - each shard has a line to cut along, a number, and the same decoration as in the key (6)
@@ -48,7 +62,10 @@ The rules are numbered as in NOTES.md. The proofs don't promise that a run finds
   - the footer stays inside the margins, which is also tried with the longest options and a wide font, on each paper
   - each plate has three bands, and the mat's ring is a plate's size
   - the key's name for each plate fits its color, and its picture as sketched in test/sketches.txt. If you redraw a picture, the failure prints a new sketch to put there.
-- A puzzle has one code, on every page and on either paper, and a change to a crack, the decoration, the numbering or the withheld shard changes it (8).
+- test/finds.py does what restore.py does for four puzzles with finds, and measures the finds too. It checks that their pages differ only in the plate, and that just the key gives the letter.
+- test/look_at_finds.py does what look.py does for a puzzle with finds, and is skipped in the same way. It also checks that the plates' finds look different even in one glaze (9), and that the longest words stay inside the margins.
+- The finds pages give nothing away (10). All of the outlines are made first, and the right one is then drawn by lot. Tests check that the pages are the same whichever plate and find are right, apart from the code, and that no letter or rank by length or area is favored.
+- A puzzle has one code, on every page and on either paper, and a change to a crack, the decoration, the numbering, the withheld shard, or a find's outline or letter changes it (8).
 - Any plate can be the incomplete one, and the shards are mixed (2).
 - Neither two runs at once nor a run that's cut short leaves pages of two puzzles (7).
-- The search for cracks succeeds. It did for 10 seeds of every size, and for 1,000 seeds of the largest puzzle, which usually takes under 2 seconds, and took 3.5 at worst.
+- The search for cracks succeeds. It did for 10 seeds of every size, and for 1,000 seeds of the largest puzzle, which usually takes under 2 seconds, and took 3.5 at worst. So it did with finds: for 10 seeds of every size and number, and for 1,000 of the largest with four, which took 4.6 seconds at worst.
