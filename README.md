@@ -41,7 +41,7 @@ The rules are numbered as in NOTES.md. The proofs don't promise that a run finds
 **Proved**
 - **Cover (1).** Cracking, merging and redrawing lose no part of a plate and double none: at every point of a 0.01 mm grid, the shards' outlines together wind around it as often as the rim does, and the rim never changes. That means "covered exactly once" as long as no outline crosses itself or is inside out, which is checked at each change. That the rim is a 170 mm circle is only tested.
 - **One missing shard (2).** The list of shards to print has every shard once, apart from exactly one that's withheld. Each has its own number. Every plate has as many shards in that list as was asked for, so counting them tells nothing. Drawing the list on the pages is only tested.
-- **Finds (9).** There are as many as were asked for. Each is a shard of a plate that's covered in that way, and so lies within the rim. The find that's looked up for the key has exactly the missing shard's outline, and no other has, which rests on a check below. Drawing the finds, with their letters and decoration, is only tested.
+- **Finds (9).** There are as many as were asked for. Each is made as a shard of a copy of the incomplete plate, which keeps the cover above, so it lies within the rim. The find that's looked up for the key has exactly the missing shard's outline, and no other has, which rests on a check below. Drawing the finds, with their letters and decoration, is only tested.
 - **Pictures.** No two plates are given the same picture. That they look different is only tested.
 - **Packing (5).** The packer sets aside a patch of 1 mm squares for each shard. A new patch is inside the sheet's room, and shares no square with those that the sheet has on record. It isn't proved that no earlier patch is forgotten, or that a shard lies inside its patch, so the sheets are measured as well. That the room is the paper less its margins is only tested.
 - **The folder (7).** No file is ever saved over. Without `--replace` none is removed. With it, a file is only removed if it's in the folder that was named, has a page's name, and had a puzzle's footer when it was read. The folder is locked and then listed, and every page in that list is removed before the first new one is saved. If saving succeeds, every new page was written. Which names count as pages is only tested, and so is that the lock keeps two runs apart.
