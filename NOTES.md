@@ -15,6 +15,8 @@ None.
 9. With finds, exactly one find completes the incomplete plate, in both outline and decoration, and it's the one that the key names.
 10. The finds pages don't tell which plate is incomplete, or which letter is right. Over many seeds, any one letter, or any one rank by length of outline or by area, is right about one time in N.
 11. Every find can be cut out with scissors: none is a sliver.
+12. `--top-up` never changes or removes a file.
+13. When `--top-up` succeeds, the folder has every page of the puzzle.
 
 ## Other rules
 - A plate is 170 mm across, and the key shows it at that size.
@@ -41,7 +43,10 @@ None.
 - `--finds N` follows `--shards N` in the footers and the output, which lists the finds pages between the sheets and the mat.
 - Every footer ends with ` · Puzzle ` and the code, which is six characters from 0 to 9 and A to F. Any change to the cracks, the decoration, the numbering, the withheld shard, or the finds' outlines or letters changes it. The folder, the paper and the places of shards and finds on their pages don't.
 - A footer is one line inside the margins. With a very long seed or many options, its type is a little smaller.
-- A folder that has mat.svg, sheet-N.svg, finds-N.svg or key-N.svg is refused, whether or not the run has `--finds`. `--replace` removes those files first, so a run that's cut short can leave a puzzle with pages missing. No file is ever saved over.
-- If something has one of those names but not a puzzle's footer, the folder is refused even with `--replace`, and nothing is removed. A page that was edited but still has the footer counts as a page, and so does an earlier one whose footer has no code.
+- A folder that has mat.svg, sheet-N.svg, finds-N.svg or key-N.svg is refused, whether or not the run has `--finds`, unless it has `--replace` or `--top-up`. `--replace` removes those files first, so a run that's cut short can leave a puzzle with pages missing. No file is ever saved over.
+- If something has one of those names but not a puzzle's footer, the folder is refused even with `--replace` or `--top-up`, and nothing is removed or saved. A page that was edited but still has the footer counts as a page, and so does an earlier one whose footer has no code.
+- `--top-up` saves the pages that the folder lacks, exactly as the same options would in an empty folder, and lists just those. It needs `--seed`, can't be given with `--replace`, and isn't in the footers or the "Made with" line.
+- To keep rule 7, `--top-up` refuses a folder unless every footer on every page has the run's options and code, on either paper. It does so even if no page is lacking. A footer with no code is refused, since it may be another puzzle's.
+- Each paper shares out the shards among its sheets differently. So to keep rules 1 and 13, if any sheet is on the other paper, `--top-up` refuses the folder unless they all are, and no sheet of either paper is lacking. The mat, the key and the finds may be on either.
 - A link that has one of those names and leads out of the folder stops the run.
 - What the command prints doesn't give the answer, and has no code.
