@@ -8,6 +8,9 @@ pub type InUse {}
 // Something in the folder is named like a page, but doesn't have a page's footer.
 pub data NotAPage { name: Text }
 
+// A page in the folder has a footer that the puzzle's pages don't.
+pub data OtherPuzzle { name: Text }
+
 fn is_page_name(name: Str) -> Bool {
   if name == "mat.svg" { return true }
   (kind, some(number)) = (name.strip_suffix(".svg") else return false).cut('-') else return false
@@ -58,11 +61,7 @@ pub fn save(folder: Path, all: [Page], may_replace: Bool) {
   io.make_folders(folder)
   _lock = io.lock("{folder}/")
   names = io.list_names(folder)
-
-  // These are all looked at first, so that a folder that's refused is left as it was.
-  for name in names {
-    if is_page_name(name) and not has_signature(path_in(folder, name)) { fail NotAPage { name } }
-  }
+  check_are_pages(folder, names)
 
   for name in names {
     if not is_page_name(name) { continue }
@@ -71,6 +70,39 @@ pub fn save(folder: Path, all: [Page], may_replace: Bool) {
   }
 
   for page in all { io.save_new(path_in(folder, page.name), page.svg) }
+}
+
+// Saves those of a puzzle's pages that the folder lacks, and returns their names.
+pub fn top_up(folder: Path, all: [Page]) -> List<Text> {
+  io.make_folders(folder)
+  _lock = io.lock("{folder}/")
+  names = io.list_names(folder)
+  check_are_pages(folder, names)
+
+  for name in names {
+    if not is_page_name(name) { continue }
+    if not has_footer_of(io.read(path_in(folder, name)), all) { fail OtherPuzzle { name } }
+  }
+
+  lacking = all.filter(page => not names.has(page.name))
+  for page in lacking { io.save_new(path_in(folder, page.name), page.svg) }
+  lacking.map(page => page.name)
+}
+
+// Whether a file has these pages' footer, and no other. The rest of it may have been edited.
+fn has_footer_of(contents: [u8], all: [Page]) -> Bool {
+  text = contents.utf8_lossy()
+  all.any(
+    page => contents.contains(page.footer)
+      and text.count(page.footer) == text.count(pages.signature)
+  )
+}
+
+// This comes before any change, so that a folder that's refused is left as it was.
+fn check_are_pages(folder: Path, names: [Text]) {
+  for name in names {
+    if is_page_name(name) and not has_signature(path_in(folder, name)) { fail NotAPage { name } }
+  }
 }
 
 // Only a plain file is read, since reading a named pipe would wait forever.

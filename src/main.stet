@@ -17,7 +17,10 @@ data Options {
   paper: Paper = :a4,  // the size of the pages
   seed: Int?,  // make this puzzle again, in place of a new one
   replace: Bool,  // remove the pages of a puzzle that's already in FOLDER
+  top_up: Bool,  // save just the pages that FOLDER has lost, given the options from a footer
 }
+  where not top_up or (seed is not none and not replace),
+    "--top-up needs --seed, and can't be given with --replace"
 
 Options is cli.Cli {
   folder as "FOLDER",
@@ -30,7 +33,7 @@ Options is cli.Cli {
 
 // A run saves one puzzle, in the folder that was named, and only replaces another if it was asked
 // to.
-claim never uses files except [folders.save]
+claim never uses files except [folders.save, folders.top_up]
 
 claim before folders.save(folder, _, may_replace) {
   not folders.save called and any cli.read<Options>(_, _, _, _, _) returned options {
@@ -53,6 +56,13 @@ fn make_pages(options: Options, seed: Int) -> List<Page> {
   edition.sheets(edit rng) + edition.finds() + [edition.mat()] + edition.key()
 }
 
+// Returns the names of the pages that it saved.
+fn save_pages(options: Options, all: [Page]) -> List<Text> {
+  if options.top_up { return folders.top_up(options.folder.path(), all) }
+  folders.save(options.folder.path(), all, options.replace)
+  all.map(page => page.name)
+}
+
 fn main() -> u8 {
   options = cli.read<Options>("broken-plates") catch e { return cli.report(e) }
   seed = options.seed else Random.below(1_000_000)  // Six digits are easy to copy from a page.
@@ -60,7 +70,7 @@ fn main() -> u8 {
     return io.report(1, "broken-plates: the cracks wouldn't fit with --seed {seed}, so try another")
   }
 
-  folders.save(options.folder.path(), all, options.replace) catch e {
+  saved = save_pages(options, all) catch e {
     return match e {
       folders.InUse(_) => {
         io.report(1, "broken-plates: {options.folder} already has a puzzle (see --replace)")
@@ -71,11 +81,17 @@ fn main() -> u8 {
           "broken-plates: {file.name} in {options.folder} isn't from a puzzle, so move it or choose another folder",
         )
       }
+      folders.OtherPuzzle(file) => {
+        io.report(
+          1,
+          "broken-plates: {file.name} in {options.folder} may be from another puzzle, since its footer doesn't have this one's options and code",
+        )
+      }
       io.Error(reason) => io.report(1, "broken-plates: {reason}")
     }
   }
 
   Console.print("Made with {options.recipe(seed)}")
-  for page in all { Console.print(page.name) }
+  for name in saved { Console.print(name) }
   0
 }

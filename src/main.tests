@@ -256,3 +256,140 @@ test "a run with finds leaves alone a drawing that's named like them" with scena
     expect read_file("p/finds-2024.svg") == "<svg>mine</svg>\n"
   })
 }
+
+// Stands for a page that staff have edited. `ending` is what follows "Made with" in its footer.
+fn edited_page(ending: Str) -> Text {
+  "<svg xmlns='http://www.w3.org/2000/svg'><text>Quelle assiette est incomplète ?</text>"
+    + "<text>Sort the Broken Plates · Print at actual size · Made with {ending}</text></svg>\n"
+}
+
+const first_recipe: Str = "--seed 1 --plates 3 --shards 9 --paper a4"
+
+test "topping up leaves an edited page alone, and then finds nothing to save" with scenarios {
+  set_time_limit(120s)
+  mat = edited_page("{first_recipe} · Puzzle 944787")
+  with_tool(() => {
+    write_file("p/mat.svg", mat)
+    write_file("p/notes.txt", "Print on card.\n")
+    expect run_command("p --seed 1 --top-up") == CommandResult {
+      stdout: "Made with {first_recipe}\n"
+        + "sheet-1.svg\nsheet-2.svg\nsheet-3.svg\nkey-1.svg\nkey-2.svg\nkey-3.svg\n",
+    }
+
+    expect run_command("p {first_recipe} --top-up")
+      == CommandResult { stdout: "Made with {first_recipe}\n" }
+    expect read_file("p/mat.svg") == mat and read_file("p/notes.txt") == "Print on card.\n"
+  })
+}
+
+test "topping up lists the pages that it saved, in the usual order" with scenarios {
+  set_time_limit(120s)
+  recipe = "--seed 1 --plates 3 --shards 9 --finds 3 --paper a4"
+  with_tool(() => {
+    for name in ["sheet-1", "sheet-3", "finds-1", "finds-3", "mat", "key-2", "key-3"] {
+      write_file("p/{name}.svg", edited_page("{recipe} · Puzzle F3B89F"))
+    }
+
+    expect run_command("p --top-up {recipe}")
+      == CommandResult { stdout: "Made with {recipe}\nsheet-2.svg\nfinds-2.svg\nkey-1.svg\n" }
+  })
+}
+
+test "topping up a folder that doesn't exist saves every page" with scenarios {
+  recipe = "--seed 41 --plates 2 --shards 6 --one-glaze --paper letter"
+  with_tool(() => {
+    expect run_command("p {recipe} --top-up") == CommandResult {
+      stdout: "Made with {recipe}\nsheet-1.svg\nsheet-2.svg\nmat.svg\nkey-1.svg\nkey-2.svg\n",
+    }
+  })
+}
+
+// Runs the tool on the folder whole/, and returns the names of the pages.
+fn save_whole(options: Str) -> List<Text> {
+  run_command("whole {options}").stdout.lines()[1..].map(name => "{name}")
+}
+
+fn whole_page(name: Str) -> Text { read_file("whole/{name}") else panic("a page is missing") }
+
+test "whichever pages are lost come back byte for byte, and the rest stay as they are" (
+  seed: Int,
+  kept_bits: u16,
+  paper: Paper,
+) with scenarios {
+  set_time_limit(120s)
+  recipe = "{tiny}{each("", " --finds 2")} --paper {paper.name}"
+  with_tool(() => {
+    var listing = "Made with --seed {seed} {recipe}\n", expected = Map<Text, Text>()
+    for at, name in save_whole("--seed={seed} {recipe}") {
+      expected[name] = whole_page(name)
+      if ((kept_bits >> at) & 1) == 1 {
+        expected[name] += "<!-- edited -->"
+        write_file("out/{name}", expected[name])
+      } else {
+        listing += "{name}\n"
+      }
+    }
+
+    expect run_command("out --seed={seed} {recipe} --top-up") == CommandResult { stdout: listing }
+    expect expected.all((name, svg) => read_file("out/{name}") == svg)
+    expect pages_in_folder().size == expected.size
+  })
+}
+
+test "topping up needs a seed, and can't replace" with scenarios {
+  (options, other) =
+    each(("", "--seed"), ("--seed 1 --replace", "--replace"), ("--replace", "--replace"))
+  with_tool(() => {
+    refused = run_command("out --top-up {options}")
+    expect refused.exit_code == 2 and refused.stdout == "" and refused.stderr.contains(other)
+    expect pages_in_folder().is_empty()
+  })
+}
+
+test "topping up refuses something that's only named like a page" with scenarios {
+  mat = edited_page("{first_recipe} · Puzzle 944787")
+  with_tool(() => {
+    write_file("out/mat.svg", mat)
+    write_file("out/key-2.svg", "<svg>mine</svg>\n")
+    expect run_command("out --seed 1 --top-up") == CommandResult {
+      exit_code: 1,
+      stderr: "broken-plates: key-2.svg in out isn't from a puzzle, so move it or choose another folder\n",
+    }
+
+    expect pages_in_folder() == [mat, "<svg>mine</svg>\n"]
+  })
+}
+
+fn other_puzzle(name: Str) -> CommandResult {
+  CommandResult {
+    exit_code: 1,
+    stderr: "broken-plates: {name} in out may be from another puzzle, since its footer doesn't have this one's options and code\n",
+  }
+}
+
+test "topping up refuses a folder with any page that may be another puzzle's" with scenarios {
+  set_time_limit(120s)
+  mat = edited_page("{first_recipe} · Puzzle 944787")
+  (name, page) = each(
+    // Another version's, with a code or from before there were any.
+    ("sheet-1.svg", edited_page("{first_recipe} · Puzzle 3FA9C2")),
+    ("key-3.svg", edited_page(first_recipe)),
+    // One that has the same code by chance, and a name that this puzzle doesn't use.
+    ("finds-8.svg", edited_page("--seed 11 --plates 3 --shards 9 --paper a4 · Puzzle 944787")),
+    // Two puzzles' pages pasted together.
+    ("key-1.svg", mat + earlier_page),
+  )
+  with_tool(() => {
+    write_file("out/mat.svg", mat)
+    write_file("out/{name}", page)
+    expect run_command("out --seed 1 --top-up") == other_puzzle(name)
+    expect pages_in_folder() == [mat, page]
+  })
+}
+
+test "another puzzle's pages don't pass for a folder that lacks none" with scenarios {
+  with_tool(() => {
+    expect run_command("out {tiny} --seed 2").exit_code == 0
+    expect run_command("out {tiny} --seed 1 --top-up") == other_puzzle("key-1.svg")
+  })
+}

@@ -51,8 +51,8 @@ fn code_of(puzzle: Puzzle, painted: [Painting]) -> Text {
   codec.hex(hash.digest()[..3]).upper_ascii()
 }
 
-// `name` is a file's name.
-pub data Page { name: Text, svg: Text }
+// `name` is a file's name, and `footer` is the last line of text in `svg`.
+pub data Page { name: Text, svg: Text, footer: Text }
 
 // Every page's footer starts with this, which tells it from other files. If it's reworded, pages
 // that were saved earlier can't be replaced.
@@ -276,5 +276,5 @@ fn Edition.page(self, name: Str, title: Str, subtitle: Str, body: Html) -> Page 
     <text x='{margin}' y='{height - margin}' font-size='{footer_size}' fill='#666'>{footer}</text>
     </svg>
     """
-  Page { name, svg: svg.xml() + "\n" }
+  Page { name, svg: svg.xml() + "\n", footer }
 }

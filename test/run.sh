@@ -3,6 +3,7 @@
 set -eu
 
 "$PROGRAM" --help | grep -q usage
+"$PROGRAM" --help | grep -q -e --top-up
 
 "$PROGRAM" first --seed 7 > /dev/null
 "$PROGRAM" again --seed 7 > /dev/null
