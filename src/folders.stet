@@ -8,8 +8,13 @@ pub type InUse {}
 // Something in the folder is named like a page, but doesn't have a page's footer.
 pub data NotAPage { name: Text }
 
-// A page in the folder has a footer that the puzzle's pages don't.
+// A page in the folder has a footer that isn't the puzzle's, on either paper.
 pub data OtherPuzzle { name: Text }
+
+// The folder has a sheet on the other paper, and topping it up wouldn't leave one whole set.
+pub data OtherPaper { name: Text }
+
+fn is_sheet_name(name: Str) -> Bool { is_page_name(name) and name.starts_with("sheet-") }
 
 fn is_page_name(name: Str) -> Bool {
   if name == "mat.svg" { return true }
@@ -72,16 +77,30 @@ pub fn save(folder: Path, all: [Page], may_replace: Bool) {
   for page in all { io.save_new(path_in(folder, page.name), page.svg) }
 }
 
-// Saves those of a puzzle's pages that the folder lacks, and returns their names.
-pub fn top_up(folder: Path, all: [Page]) -> List<Text> {
+// Saves those of a puzzle's pages that the folder lacks, and returns their names. Those that it has
+// may be from `all`, or from the same puzzle `on_other_paper`.
+pub fn top_up(folder: Path, all: [Page], on_other_paper: [Page]) -> List<Text> {
   io.make_folders(folder)
   _lock = io.lock("{folder}/")
   names = io.list_names(folder)
   check_are_pages(folder, names)
 
+  var other_sheets = List<Text>()
   for name in names {
     if not is_page_name(name) { continue }
-    if not has_footer_of(io.read(path_in(folder, name)), all) { fail OtherPuzzle { name } }
+    contents = io.read(path_in(folder, name))
+    if has_footer_of(contents, all) { continue }
+    if not has_footer_of(contents, on_other_paper) { fail OtherPuzzle { name } }
+    if is_sheet_name(name) { other_sheets.push(name) }
+  }
+
+  // Each paper shares out the shards in its own way, and may need more sheets for them. So a mix
+  // would have some shards twice, and lack others.
+  if other_sheets.first() is some(name) {
+    needed = names + all.map(page => page.name) + on_other_paper.map(page => page.name)
+    if needed.any(each => is_sheet_name(each) and not other_sheets.has(each)) {
+      fail OtherPaper { name }
+    }
   }
 
   lacking = all.filter(page => not names.has(page.name))

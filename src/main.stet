@@ -57,8 +57,13 @@ fn make_pages(options: Options, seed: Int) -> List<Page> {
 }
 
 // Returns the names of the pages that it saved.
-fn save_pages(options: Options, all: [Page]) -> List<Text> {
-  if options.top_up { return folders.top_up(options.folder.path(), all) }
+fn save_pages(options: Options, seed: Int) -> List<Text> {
+  all = make_pages(options, seed)
+  if options.top_up {
+    on_other_paper = make_pages(Options { ..options, paper: options.paper.other() }, seed)
+    return folders.top_up(options.folder.path(), all, on_other_paper)
+  }
+
   folders.save(options.folder.path(), all, options.replace)
   all.map(page => page.name)
 }
@@ -66,12 +71,11 @@ fn save_pages(options: Options, all: [Page]) -> List<Text> {
 fn main() -> u8 {
   options = cli.read<Options>("broken-plates") catch e { return cli.report(e) }
   seed = options.seed else Random.below(1_000_000)  // Six digits are easy to copy from a page.
-  all = make_pages(options, seed) catch _ {
-    return io.report(1, "broken-plates: the cracks wouldn't fit with --seed {seed}, so try another")
-  }
-
-  saved = save_pages(options, all) catch e {
+  saved = save_pages(options, seed) catch e {
     return match e {
+      puzzles.NoRoom(_) => {
+        io.report(1, "broken-plates: the cracks wouldn't fit with --seed {seed}, so try another")
+      }
       folders.InUse(_) => {
         io.report(1, "broken-plates: {options.folder} already has a puzzle (see --replace)")
       }
@@ -85,6 +89,12 @@ fn main() -> u8 {
         io.report(
           1,
           "broken-plates: {file.name} in {options.folder} may be from another puzzle, since its footer doesn't have this one's options and code",
+        )
+      }
+      folders.OtherPaper(file) => {
+        io.report(
+          1,
+          "broken-plates: {file.name} in {options.folder} was made with --paper {options.paper.other().name}, and sheets for two papers don't go together",
         )
       }
       io.Error(reason) => io.report(1, "broken-plates: {reason}")

@@ -393,3 +393,54 @@ test "another puzzle's pages don't pass for a folder that lacks none" with scena
     expect run_command("out {tiny} --seed 1 --top-up") == other_puzzle("key-1.svg")
   })
 }
+
+test "topping up never mixes two papers' sheets, but other pages suit both" with scenarios {
+  set_time_limit(120s)
+
+  // Seed 1 has two sheets on either paper. Seed 14 has two on A4, and three on letter.
+  (seed, made_on, lost, topped_up_on, is_refused) = each(
+    (1, "letter", "sheet-2.svg", "a4", true),
+    (1, "a4", "sheet-2.svg", "letter", true),
+    (14, "letter", "sheet-3.svg", "a4", true),
+    (14, "a4", "mat.svg", "letter", true),
+    (1, "a4", "mat.svg", "letter", false),
+    (14, "letter", "key-2.svg", "a4", false),
+    (14, "letter", "sheet-", "a4", false),
+  )
+  options = "--seed {seed} {tiny} --paper"
+  with_tool(() => {
+    for name in run_command("a {options} {made_on}").stdout.lines()[1..] {
+      if name.starts_with(lost) { continue }
+      write_file("out/{name}", read_file("a/{name}") else panic("a page is missing"))
+    }
+
+    before = pages_in_folder()
+    run = run_command("out {options} {topped_up_on} --top-up")
+    if is_refused {
+      expect run == other_paper("sheet-1.svg", made_on) and pages_in_folder() == before
+    } else {
+      saved = save_whole("{options} {topped_up_on}").filter(name => name.starts_with(lost))
+      expect run
+        == CommandResult { stdout: "Made with {options} {topped_up_on}\n{saved.join("\n")}\n" }
+      expect pages_in_folder().sorted() == (before + saved.map(name => whole_page(name))).sorted()
+    }
+  })
+}
+
+fn other_paper(name: Str, paper: Str) -> CommandResult {
+  CommandResult {
+    exit_code: 1,
+    stderr: "broken-plates: {name} in out was made with --paper {paper}, and sheets for two papers don't go together\n",
+  }
+}
+
+test "sheets that are already mixed don't pass for a folder that lacks none" with scenarios {
+  set_time_limit(120s)
+  name = each("sheet-2.svg", "sheet-3.svg")
+  with_tool(() => {
+    expect save_whole("{tiny} --seed 14 --paper letter").has(name)
+    expect not run_command("out {tiny} --seed 14").stdout.contains("sheet-3.svg")
+    write_file("out/{name}", whole_page(name))
+    expect run_command("out {tiny} --seed 14 --top-up") == other_paper(name, "letter")
+  })
+}

@@ -16,6 +16,11 @@ pub table Paper | width: F64 | height: F64 {
   letter        | 215.9      | 279.4
 }
 
+pub table Paper.other(self) -> Paper {
+  :a4     => :letter
+  :letter => :a4
+}
+
 // What all of a puzzle's pages are drawn from. The recipe is the options that make it again.
 pub type Edition {
   puzzle: Puzzle,
