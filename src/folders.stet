@@ -103,6 +103,9 @@ pub fn top_up(folder: Path, all: [Page], on_other_paper: [Page]) -> List<Text> {
     }
   }
 
+  // A run that was cut short may have left a page whose name wouldn't yet survive a power cut.
+  io.sync(folder)
+
   lacking = all.filter(page => not names.has(page.name))
   for page in lacking { io.save_new(path_in(folder, page.name), page.svg) }
   lacking.map(page => page.name)

@@ -444,3 +444,36 @@ test "sheets that are already mixed don't pass for a folder that lacks none" wit
     expect run_command("out {tiny} --seed 14 --top-up") == other_paper(name, "letter")
   })
 }
+
+test "a top-up and another run act as if one came after the other" with scenarios {
+  set_time_limit(120s)
+  second = each(
+    "--seed 1 --top-up",
+    "--seed 1 --top-up --paper letter",
+    "--seed 2 --top-up",
+    "--seed 2 --replace",
+  )
+  with_tool(() => check_concurrent("out {tiny} --seed 1 --top-up", "out {tiny} {second}"))
+}
+
+test "a top-up that's cut short changes no page, and another finishes the job" with scenarios {
+  set_time_limit(120s)
+  command = "out {tiny} --seed 1 --top-up"
+  with_tool(() => {
+    _ = save_whole("{tiny} --seed 1")
+    mat = whole_page("mat.svg") + "<!-- edited -->"
+    write_file("out/mat.svg", mat)
+    for name in ["sheet-1.svg", "key-2.svg"] { write_file("out/{name}", whole_page(name)) }
+    before = pages_in_folder()
+    complete =
+      [mat] + ["sheet-1", "key-1", "sheet-2", "key-2"].map(name => whole_page("{name}.svg"))
+
+    var exit_code = -1
+    simulate(() => { exit_code = run_command(command).exit_code })
+
+    left = pages_in_folder()
+    expect before.all(svg => left.has(svg)) and left.all(svg => complete.has(svg))
+    if exit_code != 0 { expect run_command(command).exit_code == 0 }
+    expect pages_in_folder() == complete
+  })
+}
