@@ -80,13 +80,63 @@ pub fn save(folder: Path, all: [Page], may_replace: Bool) {
 // Saves those of a puzzle's pages that the folder lacks, and returns their names. Those that it has
 // may be from `all`, or from the same puzzle `on_other_paper`.
 pub fn top_up(folder: Path, all: [Page], on_other_paper: [Page]) -> List<Text> {
+  // None of these changes or removes a file.
+  claim never uses files except [files.read, io.make_folders, io.lock, io.sync, io.save_new]
+  claim before io.list_names(listed) { listed == folder and io.lock returned _ }
+
+  // Only the puzzle's pages are saved, just as they were drawn.
+  claim before io.save_new(path, contents, _) {
+    any page in all {
+      path == path_in(folder, page.name) and contents == page.svg.bytes
+    }
+  }
+
+  // Nothing is saved beside another puzzle's page, and no sheet beside one on the other paper.
+  claim before io.save_new(_, _, _) {
+    last io.list_names returned names and every name in names {
+      if is_page_name(name) {
+        was_from(folder, name, all) or was_from(folder, name, on_other_paper)
+      }
+    }
+  }
+
+  claim before io.save_new(path, _, _) {
+    last io.list_names returned names and any page in all {
+      path == path_in(folder, page.name) and every name in names {
+        if is_sheet_name(page.name) and is_sheet_name(name) { was_from(folder, name, all) }
+      }
+    }
+  }
+
+  // Afterward each page is there, and those that were found are this puzzle's.
+  claim if succeeds {
+    last io.list_names returned names and every page in all {
+      names.has(page.name) or any io.save_new(path, contents, _) returned _ {
+        path == path_in(folder, page.name) and contents == page.svg.bytes
+      }
+    }
+  }
+
+  claim if succeeds {
+    last io.list_names returned names and every name in names {
+      if is_page_name(name) {
+        was_from(folder, name, all) or was_from(folder, name, on_other_paper)
+      }
+    }
+  }
+
   io.make_folders(folder)
   _lock = io.lock("{folder}/")
   names = io.list_names(folder)
   check_are_pages(folder, names)
 
   var other_sheets = List<Text>()
-  for name in names {
+  for at, name in names {
+    invariant every each in other_sheets { names.has(each) }
+    invariant every each in names[..at] {
+      if is_sheet_name(each) { other_sheets.has(each) or was_from(folder, each, all) }
+    }
+
     if not is_page_name(name) { continue }
     contents = io.read(path_in(folder, name))
     if has_footer_of(contents, all) { continue }
@@ -101,6 +151,10 @@ pub fn top_up(folder: Path, all: [Page], on_other_paper: [Page]) -> List<Text> {
     if needed.any(each => is_sheet_name(each) and not other_sheets.has(each)) {
       fail OtherPaper { name }
     }
+
+    prove every page in all {
+      if is_sheet_name(page.name) { names.has(page.name) }
+    }
   }
 
   // A run that was cut short may have left a page whose name wouldn't yet survive a power cut.
@@ -109,6 +163,13 @@ pub fn top_up(folder: Path, all: [Page], on_other_paper: [Page]) -> List<Text> {
   lacking = all.filter(page => not names.has(page.name))
   for page in lacking { io.save_new(path_in(folder, page.name), page.svg) }
   lacking.map(page => page.name)
+}
+
+// Whether the file was read, and had the footer of these pages.
+spec fn was_from(folder: Path, name: Str, all: [Page]) -> Bool {
+  any io.read(path, _) returned contents {
+    path == path_in(folder, name) and has_footer_of(contents, all)
+  }
 }
 
 // Whether a file has these pages' footer, and no other. The rest of it may have been edited.

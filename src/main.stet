@@ -37,7 +37,13 @@ claim never uses files except [folders.save, folders.top_up]
 
 claim before folders.save(folder, _, may_replace) {
   not folders.save called and any cli.read<Options>(_, _, _, _, _) returned options {
-    folder == options.folder.path() and may_replace == options.replace
+    folder == options.folder.path() and may_replace == options.replace and not options.top_up
+  }
+}
+
+claim before folders.top_up(folder, _, _) {
+  not folders.top_up called and any cli.read<Options>(_, _, _, _, _) returned options {
+    folder == options.folder.path() and options.top_up
   }
 }
 
