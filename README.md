@@ -9,6 +9,7 @@ Build it with `stet build`, which writes tmp/main. Then:
     tmp/main hard --plates 5 --shards 16 --one-glaze       # every plate in the same colors
     tmp/main tray --finds 3                                # with finds, to pick the missing shard from
     tmp/main puzzle --seed 7 --replace                     # the same puzzle every time
+    tmp/main puzzle --seed 7 --top-up                      # just the pages that the folder has lost
 
 It takes 2 to 8 plates, and prints 3 to 16 shards of each. The folder gets these pages. Open them in a browser, and print them at actual size, on card if you have it.
 
@@ -24,6 +25,22 @@ Each page's footer has the options that make its puzzle again, and ends with the
 A puzzle has the same code on either paper, so its key and its mat suit both. But the shards are laid out differently, so take all of the sheets from one size.
 
 The exit code is 2 for a wrong option, and 1 if the puzzle couldn't be made or saved. NOTES.md has the measurements that were chosen.
+
+## Getting a lost page back
+1. Look at the footer of a page that you still have, a sheet if there is one, and copy the options between "Made with" and "· Puzzle".
+2. Give them with the folder and `--top-up`:
+
+       tmp/main puzzle --seed 7 --plates 3 --shards 9 --paper a4 --top-up
+
+3. It saves just the pages that the folder lacks, and lists them. The others stay as they are, even if you've edited them. A lost page comes back as it was first made, without your edits.
+
+`--top-up` needs `--seed`, and can't be given with `--replace`. It compares the footers in the folder for you, so leave a page's footer as it is when you edit or translate it. If the folder has no pages left, it gets them all, and you have to compare their code with your printed ones.
+
+It saves nothing, and names the file, if:
+- **A page has other options or another code.** Check what you typed. If it's right, the page is from another puzzle or another version of the program, and the new ones wouldn't go with it.
+- **A page is from before there were codes,** so it can't be checked. Make the whole puzzle again in a new folder.
+- **A sheet is on the other paper,** and the folder would be left with a mixed or incomplete set. Give the `--paper` that's on the sheets. If they're already mixed, move one paper's out first.
+- **A file is named like a page, but has no puzzle's footer.** Move it out of the folder.
 
 ## Using the finds
 With `--finds 2`, `3` or `4`, children can finish the incomplete plate, by picking its missing shard from that many loose finds.
@@ -44,7 +61,8 @@ The rules are numbered as in NOTES.md. The proofs don't promise that a run finds
 - **Finds (9).** There are as many as were asked for. Each is made as a shard of a copy of the incomplete plate, which keeps the cover above, so it lies within the rim. The find that's looked up for the key has exactly the missing shard's outline, and no other has, which rests on a check below. Drawing the finds, with their letters and decoration, is only tested.
 - **Pictures.** No two plates are given the same picture. That they look different is only tested.
 - **Packing (5).** The packer sets aside a patch of 1 mm squares for each shard. A new patch is inside the sheet's room, and shares no square with those that the sheet has on record. It isn't proved that no earlier patch is forgotten, or that a shard lies inside its patch, so the sheets are measured as well. That the room is the paper less its margins is only tested.
-- **The folder (7).** No file is ever saved over. Without `--replace` none is removed. With it, a file is only removed if it's in the folder that was named, has a page's name, and had a puzzle's footer when it was read. The folder is locked and then listed, and every page in that list is removed before the first new one is saved. If saving succeeds, every new page was written. Which names count as pages is only tested, and so is that the lock keeps two runs apart.
+- **The folder (7).** No file is ever saved over. Without `--replace` none is removed. With it, a file is only removed if it's in the folder that was named, has a page's name, and had a puzzle's footer when it was read. Without `--top-up`, the folder is locked and then listed, every page in that list is removed before the first new one is saved, and if saving succeeds, every new page was written. Which names count as pages is only tested, and so is that the lock keeps two runs apart.
+- **Topping up (7, 12, 13).** `--top-up` changes and removes no file. It locks and lists the folder, and only saves or succeeds if every page in that list passed the check of its footer. It saves no sheet beside one whose footer failed that check for the run's paper. If it succeeds, each of the puzzle's pages was in the list or has been saved. The check of a footer is itself only tested. So is that it refuses an incomplete set of the other paper's sheets, that it accepts the folders that it should, and what it prints.
 
 **Checked on every run,** before anything is saved. The measuring behind these checks is only tested.
 - No shard or find is a sliver (3, 11).
@@ -68,4 +86,5 @@ The rules are numbered as in NOTES.md. The proofs don't promise that a run finds
 - A puzzle has one code, on every page and on either paper, and a change to a crack, the decoration, the numbering, the withheld shard, or a find's outline or letter changes it (8).
 - Any plate can be the incomplete one, and the shards are mixed (2).
 - Neither two runs at once nor a run that's cut short leaves pages of two puzzles (7).
+- Whichever pages are lost, `--top-up` brings them back byte for byte. That's also tried when it's cut short and run again, and test/top_up.sh tries the largest puzzle. It goes by names and footers alone, so it can't tell a damaged page from an edited one, or notice if another version laid out the same puzzle's sheets differently.
 - The search for cracks succeeds. It did for 10 seeds of every size, and for 1,000 seeds of the largest puzzle, which usually takes under 2 seconds, and took 3.5 at worst. So it did with finds: for 10 seeds of every size and number, and for 1,000 of the largest with four, which took 4.6 seconds at worst.
