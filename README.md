@@ -56,19 +56,24 @@ The same seed makes a different puzzle with finds, or with another number of the
 The rules are numbered as in NOTES.md. The proofs don't promise that a run finds a puzzle, only what's true of one that it does find.
 
 **Proved**
-- **Cover (1).** Cracking, merging and redrawing lose no part of a plate and double none: at every point of a 0.01 mm grid, the shards' outlines together wind around it as often as the rim does, and the rim never changes. That means "covered exactly once" as long as no outline crosses itself or is inside out, which is checked at each change. That the rim is a 170 mm circle is only tested.
-- **One missing shard (2).** The list of shards to print has every shard once, apart from exactly one that's withheld. Each has its own number. Every plate has as many shards in that list as was asked for, so counting them tells nothing. Drawing the list on the pages is only tested.
-- **Finds (9).** There are as many as were asked for. Each is made as a shard of a copy of the incomplete plate, which keeps the cover above, so it lies within the rim. The find that's looked up for the key has exactly the missing shard's outline, and no other has, which rests on a check below. Drawing the finds, with their letters and decoration, is only tested.
+- **Cover (1).** A plate's shards cover it exactly once, to 0.01 mm, however it's cracked, merged or redrawn. This rests on a check at each change that no outline crosses itself or is inside out. That the plate is a 170 mm circle is only tested.
+- **One missing shard (2).** Exactly one shard is withheld. Every other is listed for printing once, with its own number. Each plate has as many listed as was asked for, so counting them tells nothing.
+- **Finds (9).** There are as many as were asked for, and each is made within the plate's rim. The one that's looked up for the key has exactly the missing shard's outline, and no other has. This rests on a check below.
 - **Pictures.** No two plates are given the same picture. That they look different is only tested.
-- **Packing (5).** The packer sets aside a patch of 1 mm squares for each shard. A new patch is inside the sheet's room, and shares no square with those that the sheet has on record. It isn't proved that no earlier patch is forgotten, or that a shard lies inside its patch, so the sheets are measured as well. That the room is the paper less its margins is only tested.
-- **The folder (7).** No file is ever saved over. Without `--replace` none is removed. With it, a file is only removed if it's in the folder that was named, has a page's name, and had a puzzle's footer when it was read. Without `--top-up`, the folder is locked and then listed, every page in that list is removed before the first new one is saved, and if saving succeeds, every new page was written. Which names count as pages is only tested, and so is that the lock keeps two runs apart.
-- **Topping up (7, 12, 13).** `--top-up` changes and removes no file. It locks and lists the folder, and only saves or succeeds if every page in that list passed the check of its footer. It saves no sheet beside one whose footer failed that check for the run's paper. If it succeeds, each of the puzzle's pages was in the list or has been saved. The check of a footer is itself only tested. So is that it refuses an incomplete set of the other paper's sheets, that it accepts the folders that it should, and what it prints.
+- **Packing (5), in part.** The space that's set aside for a shard is inside the sheet's printing area, and clear of the spaces on record for others. It isn't proved that this record is complete, or that a shard stays in its space, so the sheets are measured on every run as well.
+- **Saving (7).** No file is ever saved over, and without `--replace` none is removed. `--replace` only removes files in the named folder that have a page's name and contain the footer's opening words, "Sort the Broken Plates · Print at actual size". It removes all of the old pages that it found before it saves a new one. If saving succeeds, every new page was written.
+- **Topping up (7, 12, 13).** `--top-up` changes and removes no file. It only saves or succeeds if every page that it found passed the footer check, and it only saves a sheet if every sheet that it found passed for the same paper. If it succeeds, it has saved each of the puzzle's pages, or found a file with that name. The footer check itself is only tested. So are what it prints, that it accepts the folders that it should, and that it refuses an incomplete set of the other paper's sheets.
+
+These proofs leave three things to the tests:
+- that the pages show the puzzle as it was made, with its shards, finds, numbers, letters and decoration, and that none of them is left out of those to save
+- that a sheet's printing area is the paper less its margins
+- which file names count as pages or sheets, and that the folder is locked so that two runs take turns
 
 **Checked on every run,** before anything is saved. The measuring behind these checks is only tested.
 - No shard or find is a sliver (3, 11).
 - Exactly one find has the missing shard's outline (9). All have the same rim and junctions, reach the rim, and cover at most a quarter of the plate. Of any two, each has a corner that's at least 4 mm from the other.
 - Each plate is broken by cracks that fork at least once.
-- No two cracks match, whether real or false (4). It's proved that every pair in the list of cracks is compared, and only tested that the list is complete. Whole cracks are compared in every way of laying one on the other. Two that reach the rim are also compared with their rims in line, where it's enough for one to lie along part of the other. Both comparisons err toward calling them a match. **No other fit to part of a crack counts,** so a short crack may still fit part of a long one away from the rim, or with the rims out of line.
+- No two cracks match, whether real or false (4). It's proved that every pair in the list of cracks is compared, and only tested that the list is complete. Whole cracks are compared in every way of laying one on the other. Two that reach the rim are also compared with their rims in line, where it's enough for one to lie along part of the other. Both comparisons err toward calling them a match. **No other fit to part of a crack counts,** so a short crack may still fit part of a long one away from the rim, or even at the rim, if it has to be slid a little way along.
 - The shards on a sheet, and the finds on their page, are at least 3 mm apart, and 1 mm inside the margins (5).
 
 **Only tested**
@@ -86,5 +91,5 @@ The rules are numbered as in NOTES.md. The proofs don't promise that a run finds
 - A puzzle has one code, on every page and on either paper, and a change to a crack, the decoration, the numbering, the withheld shard, or a find's outline or letter changes it (8).
 - Any plate can be the incomplete one, and the shards are mixed (2).
 - Neither two runs at once nor a run that's cut short leaves pages of two puzzles (7).
-- Whichever pages are lost, `--top-up` brings them back byte for byte. That's also tried when it's cut short and run again, and test/top_up.sh tries the largest puzzle. It goes by names and footers alone, so it can't tell a damaged page from an edited one, or notice if another version laid out the same puzzle's sheets differently.
+- Whichever pages are lost, `--top-up` brings them back byte for byte. That's also tried when it's cut short and run again, and test/top_up.sh tries the largest puzzle. It goes by names and footers alone, so it can't tell an edited page from one that's damaged or has another page's name, or notice if another version laid out the same puzzle's sheets differently.
 - The search for cracks succeeds. It did for 10 seeds of every size, and for 1,000 seeds of the largest puzzle, which usually takes under 2 seconds, and took 3.5 at worst. So it did with finds: for 10 seeds of every size and number, and for 1,000 of the largest with four, which took 4.6 seconds at worst.
