@@ -30,3 +30,20 @@ README.md or NOTES.md names each of these gaps, so none is counted as a bug.
 - Negative and extreme seeds, repeated options, and folders that are nested, linked or oddly named, or hold names that aren't UTF-8.
 - Pages that are empty, cut short, from another puzzle or on the other paper. Folders and links with a page's name, including links that dangle, loop or lead out.
 - A save that fails and is then topped up, output that can't be written or goes into the folder, and two top-ups racing two replacements, 15 times.
+
+## 2027-01-09, at c3847aa
+No new bug, and four more gaps for the owner to decide. The code is as it was for the review above, so its bug and gaps still stand. This one looked at whether a child can finish a puzzle that keeps every rule, and at a disk that fails.
+
+### For the owner to decide
+1. **The missing shard can cut a plate in two, so that it can't be rebuilt by fitting shards together.** With `--seed 295`, shard 13's only neighbor is the withheld one (see key-2.svg). It fits no printed shard, and its place on the rim is a guess. So the mat's "Trace around it, and draw the missing shard" has no one answer. The same goes for shard 18 with `--seed 705 --finds 3`, and shard 4 with `--seed 297 --plates 2 --shards 4`. With `--seed 187 --finds 3`, shards 20 and 25 are cut off together. It happened in 4 of the default puzzles with seeds 1 to 1,000, and in 27 of 8,000 with eight sets of options. No rule forbids it, and a child can still tell which plate is incomplete, but staff get no warning. Should a plate's printed shards always hang together?
+2. **A `--replace` that can't save loses the old puzzle, and leaves nothing.** After `tmp/main p --seed 1`, run `(ulimit -f 10; tmp/main p --replace)`. It exits with 1 and says that sheet-1.svg is too large, and p is empty. A full disk does the same. The message doesn't say that the old pages are gone, along with their edits and the footers that had their seed. NOTES.md names this gap. Should the new pages be written before the old ones go?
+3. **A whole side of a shard can match another crack, if that side has two neighbors.** With `--seed 72`, shard 9's 54 mm side along shards 10 and 18 can be laid within 1.5 mm of the whole crack between 5 and 15, on the same plate. NOTES.md counts that side as two cracks, but a loose shard doesn't show where the junction was. Of the default puzzles with seeds 1 to 200, 10 have such a match on one plate, 31 to 54 mm long. Only outlines were compared, so the bands may still give it away. Should such a side be compared as one crack?
+4. **The picture that names the incomplete plate can be on the missing shard.** With `--seed 642 --plates 2 --shards 3 --one-glaze`, the answer is "the yellow fish plate". But both plates are yellow, and all of the fish but the tips of its tail is withheld, so a child can't fill in the mat in the key's words. In 2 of 1,000 puzzles of that size, over 90% of the picture's area is withheld, and in 4, over half of the plate. Should the missing shard's size be limited without finds too?
+
+### What else was tried, with no fault found
+- 45,500 more puzzles, 35,000 of them with four finds and just 3 or 4 shards, where room is scarcest, and 500 of the largest. None failed, and the slowest took 3.5 seconds. Each letter was right about a quarter of the time, and codes were shared no more often than by chance.
+- The false finds of 300 puzzles, laid in the gap. Where the gap was under 9 cm², they were slid and turned too, and the best fit found was still 2.6 mm off. Four lie wholly inside the gap, such as C with `--seed 104 --finds 4`, but leave a hole.
+- A release build saves the same bytes as `stet build`'s, for 100 puzzles of mixed sizes.
+- Failures put into locking, listing, removing, writing, syncing and renaming, and a lock that another program holds. No folder was left with two puzzles' pages. A top-up that's killed leaves a hidden temporary file, and the next one clears it and finishes.
+- Pages with a 100 MB picture added, with a byte order mark and CRLF, read-only, or hard-linked to a backup. Options before the folder, joined by `=`, with typographic dashes, or pasted with too much of the footer, and a folder named like an option's value.
+- Pages pasted as text into one HTML file, to print at once. The sheets are fine, but finds after them get the wrong decoration, since they reuse the shards' ids. That isn't counted, as README.md says to open the pages themselves, and a finds page in an `<img>` is fine.
