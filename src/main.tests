@@ -477,3 +477,18 @@ test "a top-up that's cut short changes no page, and another finishes the job" w
     expect pages_in_folder() == complete
   })
 }
+
+// A page that has a heading, in its title too. `ending` is what follows "Made with" in its footer.
+fn headed_page(heading: Str, ending: Str) -> Text {
+  "<svg xmlns='http://www.w3.org/2000/svg'><title>{heading}</title><text>{heading}</text>"
+    + "<text>Sort the Broken Plates · Print at actual size · Made with {ending}</text></svg>\n"
+}
+
+test "a puzzle whose gap cut a plate in two isn't made again" with scenarios {
+  set_time_limit(120s)
+  ending = "--seed 295 --plates 3 --shards 9 --paper a4 · Puzzle 9B98DB"
+  with_tool(() => {
+    write_file("out/mat.svg", headed_page("Sort the Broken Plates", ending))
+    expect run_command("out --seed 295 --top-up") == other_puzzle("mat.svg")
+  })
+}

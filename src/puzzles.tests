@@ -187,3 +187,25 @@ test "the finds pages are the same whichever plate is incomplete and whichever f
     expect finds_without_code(checked(edit rng, all, withheld, puzzle.finds), painted) == before
   }
 }
+
+// How many pieces a plate's printed shards make, once all that share an edge are glued together.
+fn count_when_glued(puzzle: Puzzle, plate: Size) -> Int {
+  var glued = List<List<Edge>>()
+  for piece in puzzle.printed.filter(each => each.plate == plate) {
+    outline = puzzle.outline(piece)
+    touching = glued.filter(edges => outline.any(edge => edges.has(edge.flipped())))
+    glued.retain(edges => not touching.has(edges))
+    glued.push(touching.flat_map(edges => copy edges) + outline)
+  }
+
+  glued.size
+}
+
+// Each of these once had shards that touched only the missing one, or each other.
+test "a plate's printed shards join into one piece" {
+  (seed, plate_count, printed_each, find_count) =
+    each((295, 3, 9, none), (187, 3, 9, some(3)), (705, 3, 9, some(3)), (297, 2, 4, none))
+  var rng = random.new(seed)
+  puzzle = make(edit rng, plate_count, printed_each, find_count)
+  for plate in 0..plate_count { expect count_when_glued(puzzle, plate) == 1 }
+}
