@@ -2,6 +2,7 @@
 import random { Rng }
 import ./cracking
 import ./finds { Find, FindCount }
+import ./gaps
 import ./geometry { Edge }
 import ./matching
 import ./plates { Plate }
@@ -32,6 +33,9 @@ pub type Puzzle {
   claim @finds.is_empty()
     or has_one_answer(@finds, @plates[@withheld.plate].shards[@withheld.shard])
   claim finds.are_fair(@finds)
+  // The incomplete plate can be rebuilt, and could be whichever find was the right one.
+  claim gaps.hang_together(@plates[@withheld.plate].shards, @withheld.shard)
+  claim every find in @finds { gaps.hang_together(find.plate.shards, find.shard) }
 
 // No way was found to break a plate without a sliver or two matching cracks, or to make finds.
 pub type NoRoom {}

@@ -142,6 +142,15 @@ def cracks(outlines):
             yield tuple(path)
 
 
+def check_joined(outlines):
+    joined, loose = outlines[:1], outlines[1:]
+    for outline in joined:
+        neighbors = [other for other in loose if any(cracks([outline, other]))]
+        joined += neighbors
+        loose = [other for other in loose if other not in neighbors]
+    assert not loose, "a plate's printed shards don't join into one piece"
+
+
 @functools.cache
 def leveled(path):
     """Returns the path with its two farthest corners level about 0, and the distance between them."""
@@ -235,6 +244,7 @@ def check(seed, plate_count, printed_each, *more, false_cracks=lambda *_: []):
         assert sum(shards[number][0] == plate for number in printed) == printed_each
         outlines = [outline for owner, outline in shards.values() if owner == plate]
         check_cover(outlines)
+        check_joined([shards[number][1] for number in printed if shards[number][0] == plate])
         for outline in outlines:
             check_scissors(outline)
         its_cracks = list(cracks(outlines))
@@ -262,6 +272,7 @@ if __name__ == "__main__":
         check(2, 3, 9),
         check(1, 3, 9),  # Two cracks of one plate once matched at the rim.
         check(34, 3, 9),  # So did two cracks of different plates.
+        check(295, 3, 9),  # Its gap once cut a shard off.
         check(3, 8, 3, "--paper", "letter"),
         check(4, 4, 14, "--one-glaze"),
         check(3, 3, 9, "--paper", "letter"),  # Two of its cracks were once within 1.43 mm.
