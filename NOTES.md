@@ -17,6 +17,7 @@ None.
 11. Every find can be cut out with scissors: none is a sliver.
 12. `--top-up` never changes or removes a file.
 13. When `--top-up` succeeds, the folder has every page of the puzzle.
+14. Every plate's printed shards join into one piece, by shared cracks. Meeting at a point doesn't count. That would be so whichever find was the right one.
 
 ## Other rules
 - A plate is 170 mm across, and the key shows it at that size.

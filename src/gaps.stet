@@ -1,6 +1,41 @@
 // What the missing shard has to leave of its plate, for children to rebuild it.
 import ./geometry { Edge }
 
+// Whether the other shards join into one piece. Two that only meet at a point aren't joined.
+pub fn leaves_one_piece(shards: [List<Edge>], missing: Size) -> Bool {
+  claim result == hang_together(shards, missing)
+
+  printed = List.filled_by(shards.size, shard => shard).filter(shard => shard != missing)
+  first = printed.first() else return true
+  var joined = Set<Int>()
+  joined.add(first)
+  loop {
+    invariant joined.has(first) and every shard in joined { printed.has(shard) }
+    invariant every heap: Set<Int> {
+      if no_crack_leaves(heap, shards, missing) {
+        every shard in joined { heap.has(shard) == heap.has(first) }
+      }
+    }
+
+    next = printed.first_where(loose => {
+      not joined.has(loose) and joined.any(shard => share_a_crack(shards[shard], shards[loose]))
+    }) else break
+
+    joined.add(next)
+  }
+
+  prove every outline in shards {
+    every other in shards {
+      share_a_crack(outline, other) == share_a_crack(other, outline)
+    }
+  }
+
+  prove no_crack_leaves(joined, shards, missing)
+  printed.all(shard => joined.has(shard))
+}
+
+fn share_a_crack(a: [Edge], b: [Edge]) -> Bool { a.any(edge => b.has(edge.flipped())) }
+
 // However the other shards are sorted into two heaps, a crack joins one heap to the other.
 pub spec fn hang_together(shards: [List<Edge>], missing: Size) -> Bool {
   every heap: Set<Int> {

@@ -15,7 +15,7 @@ pub type PlateCount = Int where 2 <= it <= 8, "must be from 2 to 8"
 pub type ShardCount = Int where 3 <= it <= 16, "must be from 3 to 16"
 
 const tries_per_plate = 200
-const tries_for_finds = 200
+const tries_per_puzzle = 200
 
 // Names one shard of one plate, by their positions.
 pub data Piece { plate: Size, shard: Size }
@@ -37,7 +37,8 @@ pub type Puzzle {
   claim gaps.hang_together(@plates[@withheld.plate].shards, @withheld.shard)
   claim every find in @finds { gaps.hang_together(find.plate.shards, find.shard) }
 
-// No way was found to break a plate without a sliver or two matching cracks, or to make finds.
+// No way was found to break a plate without a sliver or two matching cracks, to make finds, or to
+// leave a gap that children can work around.
 pub type NoRoom {}
 
 spec fn is_shard_of(all: [Plate], piece: Piece) -> Bool {
@@ -86,9 +87,11 @@ pub fn make(
   incomplete = rng.below(plate_count)
   var withheld = Piece { plate: incomplete, shard: rng.below(printed_each + 1) }
 
-  // If there's no room for finds, every plate is broken afresh. Later plates have bolder cracks, so
-  // the incomplete one would stand out if it alone were done again.
-  for _ in 0..tries_for_finds {
+  // If there's no room for finds, or the gap would spoil its plate, every plate is broken afresh.
+  // Later plates have bolder cracks, so the incomplete one would stand out if it alone were done
+  // again. The gap is judged last, since steering an earlier choice would change what other seeds
+  // make, and their folders could no longer be topped up.
+  for _ in 0..tries_per_puzzle {
     var all = List<Plate>(), offered = List<Find>()
     for at in 0..plate_count {
       plate = next_plate(edit rng, printed_each + if at == incomplete { 1 } else { 0 }, all)
@@ -97,11 +100,14 @@ pub fn make(
 
     if find_count is some(count) {
       offered = finds.make(edit rng, all, incomplete, count) else continue
+      if not offered.all(find => gaps.leaves_one_piece(find.plate.shards, find.shard)) { continue }
 
       // Nothing may be redrawn or tried again after this draw, or some finds would be likelier.
       right = offered[rng.below(count)]
       all[incomplete] = right.plate
       withheld.shard = right.shard
+    } else if not gaps.leaves_one_piece(all[incomplete].shards, withheld.shard) {
+      continue
     }
 
     return checked(edit rng, all, withheld, offered)
@@ -116,6 +122,9 @@ fn checked(
   withheld: Piece,
   take offered: List<Find>,
 ) -> Puzzle {
+  proved require withheld.plate < all.size
+    and gaps.hang_together(all[withheld.plate].shards, withheld.shard)
+  proved require every find in offered { gaps.hang_together(find.plate.shards, find.shard) }
   claim result.plates == old all
     and result.withheld == withheld
     and result.finds.size == (old offered).size
