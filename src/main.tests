@@ -492,3 +492,11 @@ test "a puzzle whose gap cut a plate in two isn't made again" with scenarios {
     expect run_command("out --seed 295 --top-up") == other_puzzle("mat.svg")
   })
 }
+
+test "a puzzle whose picture was on the missing shard isn't made again" with scenarios {
+  recipe = "--seed 642 {tiny} --one-glaze --paper a4"
+  with_tool(() => {
+    write_file("out/mat.svg", headed_page("Sort the Broken Plates", "{recipe} · Puzzle 9B8387"))
+    expect run_command("out {recipe} --top-up") == other_puzzle("mat.svg")
+  })
+}

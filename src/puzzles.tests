@@ -209,3 +209,25 @@ test "a plate's printed shards join into one piece" {
   puzzle = make(edit rng, plate_count, printed_each, find_count)
   for plate in 0..plate_count { expect count_when_glued(puzzle, plate) == 1 }
 }
+
+// The share of the middle 70 mm of a plate that an outline covers, by a point in each square mm.
+fn share_of_middle(outline: [Edge]) -> F64 {
+  var inside = 0, covered = 0
+  for column in -35..35 {
+    for row in -35..35 {
+      (x, y) = (F64(column) + 0.501, F64(row) + 0.501)
+      if x.hypot(y) > 35.0 { continue }
+      inside += 1
+      if is_on(outline, x, y) { covered += 1 }
+    }
+  }
+
+  F64(covered) / F64(inside)
+}
+
+// All of its fish but the tips of the tail was once withheld.
+test "the missing shard leaves half of its plate's middle" {
+  var rng = random.new(642)
+  puzzle = make(edit rng, 2, 3)
+  expect share_of_middle(puzzle.outline(puzzle.withheld)) <= 0.5
+}
