@@ -110,6 +110,21 @@ pub fn area(outline: [Edge]) -> F64 {
   outline.sum(edge => edge.from.mm().cross(edge.to.mm())) / 2.0
 }
 
+// How much of that area is within `radius` of (0, 0). Each edge sweeps out a triangle where it's
+// inside that circle, and a sector where it's outside.
+pub fn area_within(outline: [Edge], radius: F64) -> F64 {
+  outline.sum(edge => {
+    (start, end, ahead) = (edge.from.mm(), edge.to.mm(), edge.span().normalize_or_zero())
+    half_chord = max(0.0, radius.powi(2) - ahead.cross(start).powi(2)).sqrt()
+    enters = edge.nearest_to(start - ahead * (start.dot(ahead) + half_chord))
+    leaves = edge.nearest_to(start - ahead * (start.dot(ahead) - half_chord))
+    swept_outside = angle_between(start, enters) + angle_between(leaves, end)
+    (enters.cross(leaves) + radius.powi(2) * swept_outside) / 2.0
+  })
+}
+
+fn angle_between(a: Vector, b: Vector) -> F64 { a.cross(b).atan2(a.dot(b)) }
+
 // Positive if the point is to the right of someone walking along the edge, and 0 if it's in line.
 fn side(edge: Edge, point: Point) -> Int {
   (edge.to.x - edge.from.x) * (point.y - edge.from.y)

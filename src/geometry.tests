@@ -1,3 +1,4 @@
+import math { pi }
 import ./shapes { at, box, path, polygon }
 
 test "lengths and areas are in millimeters" {
@@ -5,6 +6,20 @@ test "lengths and areas are in millimeters" {
   expect area(box(30, 20)) == 600.0
   expect distance_to(box(30, 20), vec2(10.0, 4.0)) == 4.0
   expect distance_to(box(30, 20), vec2(33.0, 24.0)) == 5.0
+}
+
+test "the area within a circle counts just what's in both" {
+  (outline, expected) = each(
+    (box(3, 4), 12.0),
+    (box(6, 8), 48.0),
+    (box(10, 10), 25.0 * pi),
+    (polygon([(0, 0), (-30, 0), (0, -30)]), 25.0 * pi),
+    (polygon([(-30, 0), (30, 0), (0, 30)]), 50.0 * pi),
+    (polygon([(-10, -10), (10, -10), (10, 10), (-10, 10)]), 100.0 * pi),
+    (polygon([(5, -30), (30, 0), (5, 30)]), 100.0 * pi / 3.0 - 5.0 * (75.0).sqrt()),
+    (polygon([(20, 0), (30, 0), (30, 10)]), 0.0),
+  )
+  expect area_within(outline, 10.0).is_near(expected, 1e-9)
 }
 
 test "a notch is outside its outline, even level with a corner" {

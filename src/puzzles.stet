@@ -33,9 +33,11 @@ pub type Puzzle {
   claim @finds.is_empty()
     or has_one_answer(@finds, @plates[@withheld.plate].shards[@withheld.shard])
   claim finds.are_fair(@finds)
-  // The incomplete plate can be rebuilt, and could be whichever find was the right one.
+  // The incomplete plate can be rebuilt and named, and could be whichever find was the right one.
   claim gaps.hang_together(@plates[@withheld.plate].shards, @withheld.shard)
   claim every find in @finds { gaps.hang_together(find.plate.shards, find.shard) }
+  claim gaps.leaves_half_the_middle(@plates[@withheld.plate].shards[@withheld.shard])
+  claim every find in @finds { gaps.leaves_half_the_middle(find.outline()) }
 
 // No way was found to break a plate without a sliver or two matching cracks, to make finds, or to
 // leave a gap that children can work around.

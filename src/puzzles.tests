@@ -1,3 +1,4 @@
+import math
 import ./bands { Pattern }
 import ./glazes { Glaze }
 import ./pages
@@ -223,6 +224,18 @@ fn share_of_middle(outline: [Edge]) -> F64 {
   }
 
   F64(covered) / F64(inside)
+}
+
+test "no missing shard, and no find, covers over half of the middle" (
+  seed: u32,
+  find_count: FindCount?,
+) {
+  var rng = random.new(seed)
+  puzzle = make(edit rng, 2, 3, find_count)
+  for outline in puzzle.finds.map(find => find.outline()) + [puzzle.outline(puzzle.withheld)] {
+    measured = geometry.area_within(outline, 35.0) / (math.pi * 35.0 * 35.0)
+    expect measured <= 0.5 and measured.is_near(share_of_middle(outline), 0.01)
+  }
 }
 
 // All of its fish but the tips of the tail was once withheld.

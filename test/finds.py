@@ -51,6 +51,7 @@ def check_finds(folder, finds, gap, neighbors):
     false = []
     for outline in set(finds.values()) - {gap}:
         check_scissors(outline)
+        restore.check_middle(outline)
         assert area(outline) > 0 and all(abs(p) < 85.01 for p in outline), "a find leaves the plate"
         onward, courses = dict(edges(outline)), []
         for crack in real:
@@ -81,6 +82,7 @@ def check(seed, plate_count, printed_each, count, *more):
 
 if __name__ == "__main__":
     check(96, 2, 3, 4, "--paper", "letter")  # Its finds are nearly a quarter of a plate each.
+    check(191, 2, 3, 4)  # One of its false finds once covered most of the middle.
     check(7, 8, 3, 2, "--one-glaze")
     check(8, 3, 9, 3)
     check(9, 8, 16, 4, "--paper", "letter")  # This is the largest puzzle.

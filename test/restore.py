@@ -151,6 +151,18 @@ def check_joined(outlines):
     assert not loose, "a plate's printed shards don't join into one piece"
 
 
+def check_middle(gap):
+    """Measures how much of the middle 70 mm an outline covers, in strips 0.05 mm high."""
+    covered = 0
+    for y in (-34.9751 + row * 0.05 for row in range(1400)):
+        reach = math.sqrt(35 ** 2 - y ** 2)
+        for a, b in edges(gap):
+            if (a.imag > y) != (b.imag > y):
+                x = (a + (b - a) * (y - a.imag) / (b.imag - a.imag)).real
+                covered += min(reach, max(-reach, x)) * math.copysign(0.05, b.imag - a.imag)
+    assert abs(covered) <= math.pi * 35 ** 2 / 2, "the gap is over half of its plate's middle"
+
+
 @functools.cache
 def leveled(path):
     """Returns the path with its two farthest corners level about 0, and the distance between them."""
@@ -238,6 +250,7 @@ def check(seed, plate_count, printed_each, *more, false_cracks=lambda *_: []):
     assert len(paintings) == plate_count
     assert sorted(printed) + withheld == sorted(shards) == list(range(1, len(shards) + 1))
     assert len(withheld) == 1
+    check_middle(shards[withheld[0]][1])
 
     every_crack = []
     for plate in paintings:
@@ -269,6 +282,7 @@ if __name__ == "__main__":
     codes = [
         check(1, 2, 3),
         check(152, 2, 3),  # One of its plates once had no fork.
+        check(642, 2, 3, "--one-glaze"),  # Its fish was once on the missing shard.
         check(2, 3, 9),
         check(1, 3, 9),  # Two cracks of one plate once matched at the rim.
         check(34, 3, 9),  # So did two cracks of different plates.
