@@ -18,6 +18,7 @@ None.
 12. `--top-up` never changes or removes a file.
 13. When `--top-up` succeeds, the folder has every page of the puzzle.
 14. Every plate's printed shards join into one piece, by shared cracks. Meeting at a point doesn't count. That would be so whichever find was the right one.
+15. The missing shard covers at most half of the circle, 70 mm across, at its plate's center. So does every false find.
 
 ## Other rules
 - A plate is 170 mm across, and the key shows it at that size.

@@ -1,16 +1,21 @@
 // What the missing shard has to leave of its plate, for children to rebuild it and name it.
 import math { pi }
 import ./geometry { Edge }
+import ./plates { Plate }
 
 // In millimeters. A plate's middle has the picture that it's named for.
 const middle_radius = 35.0
+
+pub fn can_spare(plate: Plate, missing: Size) -> Bool {
+  leaves_one_piece(plate.shards, missing) and leaves_half_the_middle(plate.shards[missing])
+}
 
 pub fn leaves_half_the_middle(missing: [Edge]) -> Bool {
   geometry.area_within(missing, middle_radius) <= pi * middle_radius.powi(2) / 2.0
 }
 
 // Whether the other shards join into one piece. Two that only meet at a point aren't joined.
-pub fn leaves_one_piece(shards: [List<Edge>], missing: Size) -> Bool {
+fn leaves_one_piece(shards: [List<Edge>], missing: Size) -> Bool {
   claim result == hang_together(shards, missing)
 
   printed = List.filled_by(shards.size, shard => shard).filter(shard => shard != missing)

@@ -102,13 +102,13 @@ pub fn make(
 
     if find_count is some(count) {
       offered = finds.make(edit rng, all, incomplete, count) else continue
-      if not offered.all(find => gaps.leaves_one_piece(find.plate.shards, find.shard)) { continue }
+      if not offered.all(find => gaps.can_spare(find.plate, find.shard)) { continue }
 
       // Nothing may be redrawn or tried again after this draw, or some finds would be likelier.
       right = offered[rng.below(count)]
       all[incomplete] = right.plate
       withheld.shard = right.shard
-    } else if not gaps.leaves_one_piece(all[incomplete].shards, withheld.shard) {
+    } else if not gaps.can_spare(all[incomplete], withheld.shard) {
       continue
     }
 
@@ -124,9 +124,8 @@ fn checked(
   withheld: Piece,
   take offered: List<Find>,
 ) -> Puzzle {
-  proved require withheld.plate < all.size
-    and gaps.hang_together(all[withheld.plate].shards, withheld.shard)
-  proved require every find in offered { gaps.hang_together(find.plate.shards, find.shard) }
+  proved require withheld.plate < all.size and gaps.can_spare(all[withheld.plate], withheld.shard)
+  proved require every find in offered { gaps.can_spare(find.plate, find.shard) }
   claim result.plates == old all
     and result.withheld == withheld
     and result.finds.size == (old offered).size
