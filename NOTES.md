@@ -19,6 +19,7 @@ None.
 13. When `--top-up` succeeds, the folder has every page of the puzzle.
 14. Every plate's printed shards join into one piece, by shared cracks. Meeting at a point doesn't count. That would be so whichever find was the right one.
 15. The missing shard covers at most half of the circle, 70 mm across, at its plate's center. So does every false find.
+16. Options whose puzzle kept rules 14 and 15 before those were added still make the same pages, byte for byte, with the same code.
 
 ## Other rules
 - A plate is 170 mm across, and the key shows it at that size.
