@@ -500,3 +500,36 @@ test "a puzzle whose picture was on the missing shard isn't made again" with sce
     expect run_command("out {recipe} --top-up") == other_puzzle("mat.svg")
   })
 }
+
+// A page of the puzzle that --seed 1 makes.
+fn first_page(heading: Str) -> Text { headed_page(heading, "{first_recipe} · Puzzle 944787") }
+
+fn misnamed(name: Str, true_name: Str) -> CommandResult {
+  CommandResult {
+    exit_code: 1,
+    stderr: "broken-plates: {name} in out has the heading of {true_name}, so rename it or move it\n",
+  }
+}
+
+test "a sheet that was renamed doesn't pass for a lost one" with scenarios {
+  set_time_limit(120s)
+  sheets = [first_page("Shards: sheet 1 of 3"), first_page("Shards: sheet 3 of 3")]
+  with_tool(() => {
+    write_file("out/sheet-1.svg", sheets[0])
+    write_file("out/sheet-2.svg", sheets[1])
+    expect run_command("out --seed 1 --top-up") == misnamed("sheet-2.svg", "sheet-3.svg")
+    expect pages_in_folder() == sheets
+  })
+}
+
+test "a page whose heading was translated is taken at its name" with scenarios {
+  set_time_limit(120s)
+  with_tool(() => {
+    write_file("p/sheet-1.svg", first_page("Shards: sheet 1 of 3"))
+    write_file("p/sheet-2.svg", first_page("Tessons : feuille 2 sur 3"))
+    write_file("p/key-3.svg", first_page("Key 3 of 3: the green butterfly plate"))
+    expect run_command("p --seed 1 --top-up") == CommandResult {
+      stdout: "Made with {first_recipe}\nsheet-3.svg\nmat.svg\nkey-1.svg\nkey-2.svg\n",
+    }
+  })
+}
