@@ -533,3 +533,43 @@ test "a page whose heading was translated is taken at its name" with scenarios {
     }
   })
 }
+
+type Translated = nothing | title | page | both
+
+fn with_heading_translated(svg: Str, translated: Translated) -> Text {
+  heading = (svg.cut_text("<title>").1 else panic("a page has a title")).cut('<').0
+  var edited: Text = svg
+  if translated is :title | :both {
+    edited = edited.replace(">{heading}</title>", ">Jeu</title>")
+  }
+
+  if translated is :page | :both { edited = edited.replace(">{heading}</text>", ">Jeu</text>") }
+  edited
+}
+
+test "a page that still has its heading passes for no other" (
+  from: u8,
+  to: u8,
+  translated: Translated,
+) with scenarios {
+  set_time_limit(120s)
+  options = "{tiny} --seed 1 --finds 2"
+  with_tool(() => {
+    names = save_whole(options)
+    targets = names + ["sheet-01.svg", "finds-12.svg", "key-2027.svg"]
+    (true_name, name) = (names[Int(from) % names.size], targets[Int(to) % targets.size])
+    svg = with_heading_translated(whole_page(true_name), translated)
+    write_file("out/{name}", svg)
+
+    run = run_command("out {options} --top-up")
+    if name == true_name or translated is :both {
+      expect run.exit_code == 0
+        and run.stdout.lines()[1..].map(line => "{line}") == names.filter(each => each != name)
+    } else {
+      expect run == misnamed(name, true_name)
+      expect names.all(each => each == name or read_file("out/{each}") is none)
+    }
+
+    expect read_file("out/{name}") == svg
+  })
+}
