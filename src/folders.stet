@@ -1,5 +1,6 @@
 // Saves a puzzle's pages, and keeps them apart from any other puzzle's.
 import io
+import ./labels
 import ./pages { Page }
 
 // The folder has a page of another puzzle.
@@ -7,6 +8,9 @@ pub type InUse {}
 
 // Something in the folder is named like a page, but doesn't have a page's footer.
 pub data NotAPage { name: Text }
+
+// A page in the folder has the heading of another, and none that fits its name.
+pub data Misnamed { name: Text, true_name: Text }
 
 // A page in the folder has a footer that isn't the puzzle's, on either paper.
 pub data OtherPuzzle { name: Text }
@@ -139,6 +143,7 @@ pub fn top_up(folder: Path, all: [Page], on_other_paper: [Page]) -> List<Text> {
 
     if not is_page_name(name) { continue }
     contents = io.read(path_in(folder, name))
+    check_heading(name, contents)
     if has_footer_of(contents, all) { continue }
     if not has_footer_of(contents, on_other_paper) { fail OtherPuzzle { name } }
     if is_sheet_name(name) { other_sheets.push(name) }
@@ -165,10 +170,12 @@ pub fn top_up(folder: Path, all: [Page], on_other_paper: [Page]) -> List<Text> {
   lacking.map(page => page.name)
 }
 
-// Whether the file was read, and had the footer of these pages.
+// Whether the file was read, had the footer of these pages, and wasn't under another's name.
 spec fn was_from(folder: Path, name: Str, all: [Page]) -> Bool {
   any io.read(path, _) returned contents {
-    path == path_in(folder, name) and has_footer_of(contents, all)
+    path == path_in(folder, name)
+      and has_footer_of(contents, all)
+      and labels.true_name(name, contents) is none
   }
 }
 
@@ -186,6 +193,10 @@ fn check_are_pages(folder: Path, names: [Text]) {
   for name in names {
     if is_page_name(name) and not has_signature(path_in(folder, name)) { fail NotAPage { name } }
   }
+}
+
+fn check_heading(name: Str, contents: [u8]) {
+  if labels.true_name(name, contents) is some(true_name) { fail Misnamed { name, true_name } }
 }
 
 // Only a plain file is read, since reading a named pipe would wait forever.

@@ -91,6 +91,12 @@ fn main() -> u8 {
           "broken-plates: {file.name} in {options.folder} isn't from a puzzle, so move it or choose another folder",
         )
       }
+      folders.Misnamed(file) => {
+        io.report(
+          1,
+          "broken-plates: {file.name} in {options.folder} has the heading of {file.true_name}, so rename it or move it",
+        )
+      }
       folders.OtherPuzzle(file) => {
         io.report(
           1,

@@ -1,0 +1,47 @@
+// Reads what a saved page says that it is, though it may have been edited or saved again. What's
+// looked for here is written in pages.stet.
+import html
+
+// The name that a misnamed page should have. It's none if the file has a heading that fits its own
+// name, or has no known heading.
+pub fn true_name(name: Str, contents: [u8]) -> Text? {
+  headed = lines_of(contents.utf8_lossy()).filter_map(line => page_headed(line))
+  if headed.has(name) { return none }
+  copy try headed.first()
+}
+
+// The name of the page that has this whole line as its heading, in a puzzle of any size.
+fn page_headed(line: Str) -> Text? {
+  (kind, number, count) = match line.words().list() {
+    ["Sort", "the", "Broken", "Plates"] => return "mat.svg"
+    ["Shards:", "sheet", at, "of", total] => ("sheet", at, total)
+    ["Finds", at, "of", total, "the", _, _, "plate"] => ("finds", at, try total.strip_suffix(":"))
+    ["Key", at, "of", total, "the", _, _, "plate"] => ("key", at, try total.strip_suffix(":"))
+    else => return none
+  }
+
+  if is_number(number) and is_number(count) { "{kind}-{number}.svg" } else { none }
+}
+
+fn is_number(word: Str) -> Bool { word.parse_digits(10) is not none }
+
+// The words of each title and each text on the page. An editor may put a line in a span of its own,
+// or spread it over several. A strict XML reader wouldn't do, since it gives up on a damaged page.
+fn lines_of(svg: Str) -> List<Text> {
+  var lines = List<Text>(), open = List<Text>()
+  for token in html.tokenizer(svg) {
+    match token {
+      :start(tag) if holds_words(tag.name) and not tag.is_self_closing => open.push("")
+      :text(words) => for edit line in open { line += words }
+      :end(name) if holds_words(name) => if open.pop() is some(line) { lines.push(line) }
+      else => {}
+    }
+  }
+
+  lines
+}
+
+// An XML tool may give each element a prefix, as in ns0:text.
+fn holds_words(element: Str) -> Bool {
+  (element.cut(':').1 else element) is "title" | "text" | "tspan"
+}

@@ -1,0 +1,61 @@
+import random
+import ./pages { Edition }
+import ./paintings
+import ./puzzles
+
+test page_headed {
+  "Sort the Broken Plates"                        => "mat.svg"
+  "Shards: sheet 10 of 12"                        => "sheet-10.svg"
+  "Finds 2 of 8: the blue fish plate"             => "finds-2.svg"
+  "\n  Key 1 of 3:  the purple\nflower plate\n"   => "key-1.svg"
+  "Sort the Broken Plates · Print at actual size" => none
+  "Shards: sheet 1"                               => none
+  "Shards: sheet one of 3"                        => none
+  "Key 1 of three: the purple flower plate"       => none
+  "Key 1 of 3"                                    => none
+  "See Key 1 of 3: the purple flower plate"       => none
+}
+
+fn true_name_of(name: Str, inside: Str) -> Text? { true_name(name, "<svg>{inside}</svg>") }
+
+test "a heading is found however an editor has wrapped it" {
+  inside = each(
+    "<title id='t'>Shards: sheet 3 of 3</title>",
+    "<text x='1'\n>\n  Shards: sheet 3 of 3\n</text >",
+    "<ns0:text>Shards: sheet 3 of 3</ns0:text>",
+    "<text><tspan>Shards:</tspan> sheet <tspan>3</tspan> of 3</text>",
+    "<text><tspan>Shards: sheet 3 of 3</tspan><tspan y='9'>Tessons</tspan></text>",
+    "<text><tspan/>Shards: <!-- was 2 -->sheet 3 of 3</text>",
+    "<text><![CDATA[Shards: sheet 3 of 3]]></text>",
+    "<text>Cut & paste</g><text>Shards: sheet 3 of 3</text>",
+  )
+  expect true_name_of("sheet-2.svg", inside) == "sheet-3.svg"
+  expect true_name_of("sheet-3.svg", inside) is none
+}
+
+test "words that are neither on the page nor in its title aren't a heading" {
+  hidden = each(
+    "<!-- <text>Shards: sheet 2 of 3</text> -->",
+    "<desc>Shards: sheet 2 of 3</desc>",
+    "<g id='Shards: sheet 2 of 3'/>",
+  )
+  expect true_name_of("mat.svg", hidden) is none
+  expect true_name_of("sheet-2.svg", "{hidden}<text>Shards: sheet 3 of 3</text>") == "sheet-3.svg"
+}
+
+test "one heading that fits a file's name is enough" {
+  inside = "<title>Shards: sheet 3 of 3</title><text>Shards: sheet 2 of 3</text>"
+  expect true_name_of(each("sheet-2.svg", "sheet-3.svg"), inside) is none
+  expect true_name_of("sheet-1.svg", inside) == "sheet-3.svg"
+}
+
+// Eight plates have every glaze and every picture.
+test "every page that's drawn is known by its heading, under any name" {
+  var rng = random.new(1)
+  edition = Edition(puzzles.make(edit rng, 8, 3, 2), paintings.choose(edit rng, 8, false), :a4, "")
+  all = edition.sheets(edit rng) + edition.finds() + [edition.mat()] + edition.key()
+  for at, page in all {
+    expect true_name(page.name, page.svg) is none
+    expect true_name(all[(at + 1) % all.size].name, page.svg) == page.name
+  }
+}
