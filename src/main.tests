@@ -133,11 +133,7 @@ test "something that's only named like a page is refused, and nothing is removed
   files = [("out/mat.svg", earlier_page), ("out/{path}", "<svg>mine</svg>")]
   options = "{tiny} --seed 1 {each("", "--replace")}"
   scenarios.run(main, autostart: false, files: files.map(x => (x.0, x.1.bytes)), () => {
-    expect run_command("out {options}") == CommandResult {
-      exit_code: 1,
-      stderr: "broken-plates: {name} in out isn't from a puzzle, so move it or choose another folder\n",
-    }
-
+    expect run_command("out {options}") == not_a_page(name)
     expect read_file("out/{path}") == "<svg>mine</svg>" and read_file("out/mat.svg") == earlier_page
   })
 }
@@ -351,11 +347,7 @@ test "topping up refuses something that's only named like a page" with scenarios
   with_tool(() => {
     write_file("out/mat.svg", mat)
     write_file("out/key-2.svg", "<svg>mine</svg>\n")
-    expect run_command("out --seed 1 --top-up") == CommandResult {
-      exit_code: 1,
-      stderr: "broken-plates: key-2.svg in out isn't from a puzzle, so move it or choose another folder\n",
-    }
-
+    expect run_command("out --seed 1 --top-up") == not_a_page("key-2.svg")
     expect pages_in_folder() == [mat, "<svg>mine</svg>\n"]
   })
 }
@@ -571,5 +563,35 @@ test "a page that still has its heading passes for no other" (
     }
 
     expect read_file("out/{name}") == svg
+  })
+}
+
+test "replacing doesn't remove a backup of a page" with scenarios {
+  set_time_limit(120s)
+  mat = first_page("Sort the Broken Plates")
+  backup = first_page("Key 1 of 3: the purple flower plate")
+  with_tool(() => {
+    write_file("out/mat.svg", mat)
+    write_file("out/key-2027.svg", backup)
+    expect run_command("out --seed 7 --replace") == misnamed("key-2027.svg", "key-1.svg")
+    expect pages_in_folder() == [mat] and read_file("out/key-2027.svg") == backup
+  })
+}
+
+fn not_a_page(name: Str) -> CommandResult {
+  CommandResult {
+    exit_code: 1,
+    stderr: "broken-plates: {name} in out isn't from a puzzle, so move it or choose another folder\n",
+  }
+}
+
+test "replacing doesn't remove a drawing that has just the footer's opening words" with scenarios {
+  set_time_limit(120s)
+  drawing = "<svg xmlns='http://www.w3.org/2000/svg'>"
+    + "<!-- Sort the Broken Plates · Print at actual size --><circle r='9'/></svg>\n"
+  with_tool(() => {
+    write_file("out/key-2.svg", drawing)
+    expect run_command("out --seed 7 --replace") == not_a_page("key-2.svg")
+    expect pages_in_folder() == [drawing]
   })
 }
