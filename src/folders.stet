@@ -41,10 +41,15 @@ pub fn save(folder: Path, all: [Page], may_replace: Bool) {
     }
   }
 
-  // Whatever a file is called, it's only removed if it was read and has a puzzle's footer.
+  // Whatever a file is called, it's only removed if it was read and has a puzzle's footer. It's
+  // never removed under another page's name.
   claim before io.remove(removed, _) {
-    any io.read(path, _) returned contents {
-      path == removed and contents.contains(pages.signature)
+    last io.list_names returned names and any name in names {
+      removed == path_in(folder, name) and any io.read(path, _) returned contents {
+        path == removed
+          and contents.contains(pages.signature)
+          and labels.true_name(name, contents) is none
+      }
     }
   }
 

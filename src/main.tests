@@ -595,3 +595,34 @@ test "replacing doesn't remove a drawing that has just the footer's opening word
     expect pages_in_folder() == [drawing]
   })
 }
+
+// What a folder may hold under a page's name.
+type Content = own_page | translated_page | other_page | footer_cut_short(u8)
+
+test "replacing removes a folder's files only if each is the page that its name says" (
+  contents: [Content; 3],
+) with scenarios {
+  set_time_limit(120s)
+  names = ["key-2.svg", "mat.svg", "sheet-1.svg"]
+  headings = ["Key 2 of 2: the red sun plate", "Sort the Broken Plates", "Shards: sheet 1 of 2"]
+  recipe = "--seed -5 --plates 2 --shards 9 --finds 2 --one-glaze --paper letter"
+  files = List.filled_by(3, at => match contents[at] {
+    :own_page => headed_page(headings[at], recipe)
+    :translated_page => edited_page(recipe)
+    :other_page => headed_page(headings[(at + 1) % 3], recipe)
+    :footer_cut_short(kept) => headed_page(headings[at], recipe[..Int(kept) % recipe.size])
+  })
+
+  with_tool(() => {
+    for at, name in names { write_file("out/{name}", files[at]) }
+    run = run_command("out {tiny} --seed 1 --replace")
+    to_keep = [0, 1, 2].filter(at => contents[at] is :other_page | :footer_cut_short(_))
+    if to_keep.is_empty() {
+      expect run.exit_code == 0 and not pages_in_folder().any(svg => files.has(svg))
+    } else {
+      expect run.exit_code == 1 and run.stdout == ""
+      expect to_keep.any(at => run.stderr.starts_with("broken-plates: {names[at]} in out "))
+      expect pages_in_folder().sorted() == files.sorted()
+    }
+  })
+}
