@@ -30,7 +30,7 @@ fn is_page_name(name: Str) -> Bool {
 // would add shards that fit nothing.
 pub fn save(folder: Path, all: [Page], may_replace: Bool) {
   // Otherwise the next run wouldn't know them as pages.
-  require all.all(page => is_page_name(page.name) and page.svg.contains(pages.signature))
+  require all.all(page => is_page_name(page.name) and labels.has_footer(page.svg))
 
   // `save_new` never replaces a file, so a file can only be lost by `remove`.
   claim never uses files except [files.read, io.make_folders, io.lock, io.remove, io.save_new]
@@ -46,9 +46,7 @@ pub fn save(folder: Path, all: [Page], may_replace: Bool) {
   claim before io.remove(removed, _) {
     last io.list_names returned names and any name in names {
       removed == path_in(folder, name) and any io.read(path, _) returned contents {
-        path == removed
-          and contents.contains(pages.signature)
-          and labels.true_name(name, contents) is none
+        path == removed and labels.has_footer(contents) and labels.true_name(name, contents) is none
       }
     }
   }
@@ -75,7 +73,13 @@ pub fn save(folder: Path, all: [Page], may_replace: Bool) {
   io.make_folders(folder)
   _lock = io.lock("{folder}/")
   names = io.list_names(folder)
-  check_are_pages(folder, names)
+
+  // This comes before any change, so that a folder that's refused is left as it was.
+  for name in names {
+    if not is_page_name(name) { continue }
+    contents = read_page(folder, name)
+    if may_replace { check_heading(name, contents) }
+  }
 
   for name in names {
     if not is_page_name(name) { continue }
@@ -137,7 +141,11 @@ pub fn top_up(folder: Path, all: [Page], on_other_paper: [Page]) -> List<Text> {
   io.make_folders(folder)
   _lock = io.lock("{folder}/")
   names = io.list_names(folder)
-  check_are_pages(folder, names)
+
+  // A file that isn't a page at all is reported first.
+  for name in names {
+    if is_page_name(name) { _ = read_page(folder, name) }
+  }
 
   var other_sheets = List<Text>()
   for at, name in names {
@@ -186,27 +194,23 @@ spec fn was_from(folder: Path, name: Str, all: [Page]) -> Bool {
 
 // Whether a file has these pages' footer, and no other. The rest of it may have been edited.
 fn has_footer_of(contents: [u8], all: [Page]) -> Bool {
-  text = contents.utf8_lossy()
-  all.any(
-    page => contents.contains(page.footer)
-      and text.count(page.footer) == text.count(pages.signature)
-  )
+  footers = labels.footers(contents)
+  not footers.is_empty() and all.any(page => footers.all(footer => footer.starts_with(page.footer)))
 }
 
-// This comes before any change, so that a folder that's refused is left as it was.
-fn check_are_pages(folder: Path, names: [Text]) {
-  for name in names {
-    if is_page_name(name) and not has_signature(path_in(folder, name)) { fail NotAPage { name } }
+// Only a plain file is read, since reading a named pipe would wait forever.
+fn read_page(folder: Path, name: Str) -> List<u8> {
+  path = path_in(folder, name)
+  if io.stat(path) is some(found) and found.kind is :file {
+    contents = io.read(path)
+    if labels.has_footer(contents) { return contents }
   }
+
+  fail NotAPage { name }
 }
 
 fn check_heading(name: Str, contents: [u8]) {
   if labels.true_name(name, contents) is some(true_name) { fail Misnamed { name, true_name } }
-}
-
-// Only a plain file is read, since reading a named pipe would wait forever.
-fn has_signature(path: Path) -> Bool {
-  io.stat(path) is some(found) and found.kind is :file and io.read(path).contains(pages.signature)
 }
 
 fn path_in(folder: Path, name: Str) -> Path { "{folder}/{name}" }

@@ -1,6 +1,33 @@
 // Reads what a saved page says that it is, though it may have been edited or saved again. What's
-// looked for here is written in pages.stet.
+// looked for here is written in pages.stet, and the options in main.stet.
 import html
+import scan
+import ./pages { Paper, signature }
+
+const numerals = ascii_set("-0123456789")
+
+// Each footer in a file, with or without a code, and any words that follow it.
+pub fn footers(contents: [u8]) -> List<Text> {
+  text = contents.utf8_lossy()
+  endings = text.split_text(signature)[1..].filter(rest => gives_options(rest))
+  endings.map(rest => "{signature}{rest.cut('<').0}")
+}
+
+pub fn has_footer(contents: [u8]) -> Bool { not footers(contents).is_empty() }
+
+// Whether the words after a signature have the options of any puzzle, from any version so far.
+fn gives_options(rest: Str) -> Bool {
+  var words = scan.new(rest)
+  for before_number in [" · Made with --seed ", " --plates ", " --shards "] {
+    if not words.eat(before_number) or not eat_number(edit words) { return false }
+  }
+
+  if words.eat(" --finds ") and not eat_number(edit words) { return false }
+  _ = words.eat(" --one-glaze")
+  Paper.all.any(paper => words.rest.starts_with(" --paper {paper.name}"))
+}
+
+fn eat_number(edit words: scan.Scanner) -> Bool { words.eat_while(numerals).to_int() is not none }
 
 // The name that a misnamed page should have. It's none if the file has a heading that fits its own
 // name, or has no known heading.

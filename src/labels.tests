@@ -59,3 +59,20 @@ test "every page that's drawn is known by its heading, under any name" {
     expect true_name(all[(at + 1) % all.size].name, page.svg) == page.name
   }
 }
+
+test "the opening words are only a footer if they go on with all of the options" {
+  (rest, is_footer) = each(
+    (" · Made with --seed 7 --plates 3 --shards 9 --paper a4", true),
+    (" · Made with --seed -7 --plates 8 --shards 16 --one-glaze --paper letter", true),
+    (" · Made with --seed 7 --plates 3 --shards 9 --finds 2 --paper a4 · Puzzle 3FA9C2", true),
+    ("", false),
+    (" · Made with love", false),
+    (" · Made with --seed 7", false),
+    (" · Made with --seed N --plates N --shards N --paper a4", false),
+    (" · Made with --seed 7 --plates 3 --shards 9 --finds  --paper a4", false),
+    (" · Made with --seed 7 --plates 3 --shards 9 --paper card", false),
+    ("</text><text> · Made with --seed 7 --plates 3 --shards 9 --paper a4", false),
+  )
+  expected: List<Text> = if is_footer { ["{signature}{rest}"] } else { [] }
+  expect footers("<!-- {signature} --><text>{signature}{rest}</text>") == expected
+}

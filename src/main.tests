@@ -9,7 +9,7 @@ const small: Str = "--plates 2 --shards 4"
 const tiny: Str = "--plates 2 --shards 3"
 
 // Stands for a page of another puzzle.
-const earlier_page: Str = "Sort the Broken Plates · Print at actual size · Made with --seed 0"
+const earlier_page: Str = "Sort the Broken Plates · Print at actual size · Made with --seed 0 --plates 3 --shards 9 --paper a4"
 
 // The contents of each page in out/.
 fn pages_in_folder() -> List<Text> {
@@ -624,5 +624,12 @@ test "replacing removes a folder's files only if each is the page that its name 
       expect to_keep.any(at => run.stderr.starts_with("broken-plates: {names[at]} in out "))
       expect pages_in_folder().sorted() == files.sorted()
     }
+  })
+}
+
+test "a run that can't replace says that a misnamed page is a puzzle's" with scenarios {
+  with_tool(() => {
+    write_file("out/key-2027.svg", first_page("Key 1 of 3: the purple flower plate"))
+    expect run_command("out {tiny}").stderr.contains("already has a puzzle")
   })
 }

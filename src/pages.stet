@@ -59,8 +59,8 @@ fn code_of(puzzle: Puzzle, painted: [Painting]) -> Text {
 // `name` is a file's name, and `footer` is the last line of text in `svg`.
 pub data Page { name: Text, svg: Text, footer: Text }
 
-// Every page's footer starts with this, which tells it from other files. If it's reworded, pages
-// that were saved earlier can't be replaced.
+// Every page's footer starts with this. If a footer or a heading is reworded, labels.stet has to
+// know both wordings, for the sake of pages that were saved earlier.
 pub const signature: Str = "Sort the Broken Plates · Print at actual size"
 
 const margin = 10.0
