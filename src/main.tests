@@ -633,3 +633,23 @@ test "a run that can't replace says that a misnamed page is a puzzle's" with sce
     expect run_command("out {tiny}").stderr.contains("already has a puzzle")
   })
 }
+
+test "pages that an XML tool saved again are topped up, and then replaced" with scenarios {
+  set_time_limit(120s)
+  mat = first_page("Sort the Broken Plates").replace("·", "&#183;")
+  key = first_page("Key 1 of 3: the purple flower plate").replace("·", "&#xb7;")
+  with_tool(() => {
+    write_file("p/mat.svg", mat)
+    write_file("p/key-1.svg", key)
+    expect run_command("p --seed 1 --top-up") == CommandResult {
+      stdout: "Made with {first_recipe}\n"
+        + "sheet-1.svg\nsheet-2.svg\nsheet-3.svg\nkey-2.svg\nkey-3.svg\n",
+    }
+
+    expect read_file("p/mat.svg") == mat and read_file("p/key-1.svg") == key
+    expect run_command("p --seed 7 --replace") == CommandResult {
+      stdout: "Made with --seed 7 --plates 3 --shards 9 --paper a4\n"
+        + "sheet-1.svg\nsheet-2.svg\nsheet-3.svg\nmat.svg\nkey-1.svg\nkey-2.svg\nkey-3.svg\n",
+    }
+  })
+}
