@@ -76,3 +76,35 @@ test "the opening words are only a footer if they go on with all of the options"
   expected: List<Text> = if is_footer { ["{signature}{rest}"] } else { [] }
   expect footers("<!-- {signature} --><text>{signature}{rest}</text>") == expected
 }
+
+// Writes each character as itself or by its number, by lot.
+fn respelled(edit rng: random.Rng, words: Str) -> Text {
+  var written = ""
+  for char in words.chars {
+    written += match rng.below(5) {
+      0 => "&#{Int(char)};"
+      1 => "&#{Int(char).zero_pad(5)};"
+      2 => "&#x{Int(char).hex(1)};"
+      3 => "&#x{Int(char).hex(4).upper_ascii()};"
+      else => "{char}"
+    }
+  }
+
+  written
+}
+
+test "a footer and a heading read the same whichever characters are written by number" (seed: u32) {
+  var rng = random.new(seed)
+  footer = "{signature} · Made with --seed -7 --plates 3 --shards 9 --paper a4 · Puzzle 3FA9C2"
+  element = each("title", "text")
+  svg = "<svg><{element}>{respelled(edit rng, "Key 1 of 3: the red sun plate")}</{element}>"
+    + "<text>{respelled(edit rng, footer)}</text></svg>"
+  expect footers(svg) == [footer]
+  expect true_name("key-1.svg", svg) is none and true_name("key-2.svg", svg) == "key-1.svg"
+}
+
+test "a number that's shown as it's written, or is no character's, isn't a footer's dot" {
+  footer = "{signature} · Made with --seed 7 --plates 3 --shards 9 --paper a4"
+  dot = each("&amp;#183;", "&#38;#183;", "&#184;", "&#x183;", "&#;", "&#18446744073709551799;")
+  expect not has_footer(footer.replace("·", dot))
+}
