@@ -50,6 +50,7 @@ None.
 - A folder that has mat.svg, sheet-N.svg, finds-N.svg or key-N.svg is refused, whether or not the run has `--finds`, unless it has `--replace` or `--top-up`. `--replace` removes those files first, so a run that's cut short can leave a puzzle with pages missing. No file is ever saved over.
 - If something has one of those names but not a puzzle's footer, the folder is refused even with `--replace` or `--top-up`, and nothing is removed or saved. A page that was edited but still has the footer counts as a page, and so does an earlier one whose footer has no code.
 - A footer is the opening words, " · Made with" and all of some puzzle's options, in their usual order. It may be anywhere in the file, even in a comment. Anything less isn't a footer, and `--top-up` ignores it on a page that also has a whole one.
+- In a footer or a heading, a character that's written by its decimal or hexadecimal number counts as that character.
 - A file with a page's name is misnamed if it has another page's whole heading, and none that fits its own name. `--top-up` and `--replace` refuse a folder that has one, and nothing is removed or saved. A file with no known heading is taken at its name.
 - A heading is all of the words of a title, or of a text or one of its spans, however they're spaced. It may be from any puzzle. Words in a comment, or in a longer line, aren't one. It fits just the name that the program gives that page, so key-01.svg with the heading of key-1.svg is misnamed.
 - `--top-up` saves the pages that the folder lacks, exactly as the same options would in an empty folder, and lists just those. It needs `--seed`, can't be given with `--replace`, and isn't in the footers or the "Made with" line.

@@ -8,7 +8,7 @@ const numerals = ascii_set("-0123456789")
 
 // Each footer in a file, with or without a code, and any words that follow it.
 pub fn footers(contents: [u8]) -> List<Text> {
-  text = contents.utf8_lossy()
+  text = html.unescape(contents.utf8_lossy())
   endings = text.split_text(signature)[1..].filter(rest => gives_options(rest))
   endings.map(rest => "{signature}{rest.cut('<').0}")
 }

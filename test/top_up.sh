@@ -23,6 +23,21 @@ printf '%s\n' "Made with $options --paper a4" sheet-2.svg finds-8.svg key-1.svg 
 diff -r whole out
 grep -q Restaure out/mat.svg
 
+# An XML tool renames the elements, and writes each dot by its number.
+for page in out/*.svg; do
+  python3 -c 'import sys, xml.etree.ElementTree as x; x.parse(sys.argv[1]).write(sys.argv[1])' "$page"
+done
+mv out/key-1.svg out/key-2027.svg
+for way in --top-up --replace; do
+  status=0
+  "$PROGRAM" out $options $way 2> refusal || status=$?
+  [ "$status" = 1 ]
+  grep -q "key-2027.svg in out has the heading of key-1.svg" refusal
+done
+rm out/key-2027.svg
+"$PROGRAM" out $options --top-up > printed
+printf '%s\n' "Made with $options --paper a4" key-1.svg | diff - printed
+
 # Reading a named pipe would wait forever.
 rm out/key-2.svg
 mkfifo out/key-2.svg
