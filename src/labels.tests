@@ -75,6 +75,7 @@ test "the opening words are only a footer if they go on with all of the options"
   )
   expected: List<Text> = if is_footer { ["{signature}{rest}"] } else { [] }
   expect footers("<!-- {signature} --><text>{signature}{rest}</text>") == expected
+  expect footers("{signature}{rest}") == expected
 }
 
 // Writes each character as itself or by its number, by lot.

@@ -1,33 +1,19 @@
 // These tests run the real main on a simulated machine.
 import server/scenarios { CommandResult, check_concurrent, read_file, run_command, write_file }
+import ./runs {
+  earlier_page, first_key_heading, first_puzzle, in_use, listing, mat_heading, misnamed, not_a_page,
+  other_paper, other_puzzle, pages_in_folder, pages_of_two_plates, save_whole, small, stand_in,
+  tiny, translated_heading, usual, usual_pages, whole_page,
+}
 
 fn with_tool(scene: fn()) {
   scenarios.run(main, autostart: false, files: [("notes", "mine")], scene)
 }
 
-const small: Str = "--plates 2 --shards 4"
-const tiny: Str = "--plates 2 --shards 3"
-
-// Stands for a page of another puzzle.
-const earlier_page: Str = "Sort the Broken Plates · Print at actual size · Made with --seed 0 --plates 3 --shards 9 --paper a4"
-
-// The contents of each page in out/.
-fn pages_in_folder() -> List<Text> {
-  var names: List<Text> = ["mat.svg"]
-  for number in 1..=12 {
-    names += ["sheet-{number}.svg", "finds-{number}.svg", "key-{number}.svg"]
-  }
-
-  names.filter_map(name => read_file("out/{name}"))
-}
-
 test "it saves a puzzle, and lists the pages" with scenarios {
   with_tool(() => {
-    expect run_command("out {small} --seed 1") == CommandResult {
-      stdout: "Made with --seed 1 --plates 2 --shards 4 --paper a4\n"
-        + "sheet-1.svg\nsheet-2.svg\nmat.svg\nkey-1.svg\nkey-2.svg\n",
-    }
-
+    expect run_command("out {small} --seed 1")
+      == listing("--seed 1 --plates 2 --shards 4 --paper a4", pages_of_two_plates)
     expect read_file("out/sheet-1.svg") is some(svg) and svg.contains("width='210mm'")
   })
 }
@@ -72,11 +58,7 @@ test "an earlier puzzle is left alone unless it may be replaced" with scenarios 
   with_tool(() => {
     expect run_command("out {small} --seed 1").exit_code == 0
     before = read_file("out/sheet-1.svg")
-    expect run_command("out {small} --seed 2") == CommandResult {
-      exit_code: 1,
-      stderr: "broken-plates: out already has a puzzle (see --replace)\n",
-    }
-
+    expect run_command("out {small} --seed 2") == in_use()
     expect read_file("out/sheet-1.svg") == before
   })
 }
@@ -159,82 +141,62 @@ test "a puzzle has one code, on every page, in any folder and on either paper" (
   })
 }
 
-test "a new puzzle replaces one with a code or without, and the code isn't printed" with scenarios {
+test "a new puzzle replaces one with a code, and the code isn't printed" with scenarios {
   set_time_limit(120s)
-  without_code = "<svg xmlns='http://www.w3.org/2000/svg'><text>Sort the Broken Plates · "
-    + "Print at actual size · Made with --seed 7 --plates 3 --shards 9 --paper a4</text></svg>\n"
-  in_use = CommandResult {
-    exit_code: 1,
-    stderr: "broken-plates: p already has a puzzle (see --replace)\n",
-  }
-
-  listing = "--plates 3 --shards 9 --paper a4\n"
-    + "sheet-1.svg\nsheet-2.svg\nsheet-3.svg\nmat.svg\nkey-1.svg\nkey-2.svg\nkey-3.svg\n"
-
-  seed = each(34, 86)
   with_tool(() => {
-    if seed == 34 {
-      expect run_command("p --seed 1") == CommandResult { stdout: "Made with --seed 1 {listing}" }
-    } else {
-      write_file("p/mat.svg", without_code)
-    }
+    expect run_command("out --seed 1") == listing("--seed 1 {usual}", usual_pages)
+    expect run_command("out --seed 34") == in_use()
+    expect run_command("out --seed 34 --replace") == listing("--seed 34 {usual}", usual_pages)
+  })
+}
 
-    expect run_command("p --seed {seed}") == in_use
-    expect run_command("p --seed {seed} --replace")
-      == CommandResult { stdout: "Made with --seed {seed} {listing}" }
+test "a new puzzle replaces one from before there were codes" with scenarios {
+  set_time_limit(120s)
+  with_tool(() => {
+    write_file("out/mat.svg", stand_in("--seed 7 {usual}"))
+    expect run_command("out --seed 86") == in_use()
+    expect run_command("out --seed 86 --replace") == listing("--seed 86 {usual}", usual_pages)
   })
 }
 
 test "it prints the glaze and the paper among the options" with scenarios {
   options = "--seed 41 {small} --one-glaze --paper letter"
   with_tool(() => {
-    expect run_command("p {options}") == CommandResult {
-      stdout: "Made with {options}\nsheet-1.svg\nsheet-2.svg\nmat.svg\nkey-1.svg\nkey-2.svg\n",
-    }
+    expect run_command("out {options}") == listing(options, pages_of_two_plates)
   })
 }
 
 test "an earlier puzzle's finds are refused or replaced by a run that has none" with scenarios {
-  earlier = "<svg xmlns='http://www.w3.org/2000/svg'><text>Sort the Broken Plates · "
-    + "Print at actual size · Made with --seed 7 --plates 5 --shards 9 --finds 2 --paper a4 · "
-    + "Puzzle 3FA9C2</text></svg>\n"
+  earlier = stand_in("--seed 7 --plates 5 --shards 9 --finds 2 --paper a4 · Puzzle 3FA9C2")
   with_tool(() => {
-    write_file("p/finds-5.svg", earlier)
-    expect run_command("p --seed 1") == CommandResult {
-      exit_code: 1,
-      stderr: "broken-plates: p already has a puzzle (see --replace)\n",
-    }
-
-    expect run_command("p --seed 1 --replace") == CommandResult {
-      stdout: "Made with --seed 1 --plates 3 --shards 9 --paper a4\n"
-        + "sheet-1.svg\nsheet-2.svg\nsheet-3.svg\nmat.svg\nkey-1.svg\nkey-2.svg\nkey-3.svg\n",
-    }
-
-    expect read_file("p/finds-5.svg") is none
+    write_file("out/finds-5.svg", earlier)
+    expect run_command("out --seed 1") == in_use()
+    expect run_command("out --seed 1 --replace") == listing("--seed 1 {usual}", usual_pages)
+    expect read_file("out/finds-5.svg") is none
   })
 }
 
 test "it lists the finds between the sheets and the mat, and replaces them" with scenarios {
   set_time_limit(120s)
   with_tool(() => {
-    expect run_command("p --seed 1 --finds 3") == CommandResult {
+    expect run_command("out --seed 1 --finds 3") == CommandResult {
       stdout: "Made with --seed 1 --plates 3 --shards 9 --finds 3 --paper a4\n"
         + "sheet-1.svg\nsheet-2.svg\nsheet-3.svg\nfinds-1.svg\nfinds-2.svg\nfinds-3.svg\n"
         + "mat.svg\nkey-1.svg\nkey-2.svg\nkey-3.svg\n",
     }
 
-    expect run_command("p --seed 2 --plates 2 --finds 2 --replace") == CommandResult {
+    expect run_command("out --seed 2 --plates 2 --finds 2 --replace") == CommandResult {
       stdout: "Made with --seed 2 --plates 2 --shards 9 --finds 2 --paper a4\n"
         + "sheet-1.svg\nsheet-2.svg\nfinds-1.svg\nfinds-2.svg\nmat.svg\nkey-1.svg\nkey-2.svg\n",
     }
 
-    expect read_file("p/finds-3.svg") is none
+    expect read_file("out/finds-3.svg") is none
   })
 }
 
 test "it prints the finds after the shards, and before the glaze" with scenarios {
   with_tool(() => {
-    expect run_command("p --finds 4 --paper letter --one-glaze --seed 41 --plates 2 --shards 6")
+    expect run_command("out --finds 4 --paper letter --one-glaze --seed 41 --plates 2 --shards 6")
       == CommandResult {
         stdout: "Made with --seed 41 --plates 2 --shards 6 --finds 4 --one-glaze --paper letter\n"
           + "sheet-1.svg\nsheet-2.svg\nfinds-1.svg\nfinds-2.svg\nmat.svg\nkey-1.svg\nkey-2.svg\n",
@@ -244,37 +206,22 @@ test "it prints the finds after the shards, and before the glaze" with scenarios
 
 test "a run with finds leaves alone a drawing that's named like them" with scenarios {
   with_tool(() => {
-    write_file("p/finds-2024.svg", "<svg>mine</svg>\n")
-    refused = run_command("p --seed 1 --finds 2 --replace")
-    expect refused.exit_code == 1
-      and refused.stdout == ""
-      and refused.stderr.contains("finds-2024.svg")
-    expect read_file("p/finds-2024.svg") == "<svg>mine</svg>\n"
+    write_file("out/finds-2024.svg", "<svg>mine</svg>\n")
+    expect run_command("out --seed 1 --finds 2 --replace") == not_a_page("finds-2024.svg")
+    expect read_file("out/finds-2024.svg") == "<svg>mine</svg>\n"
   })
 }
 
-// Stands for a page that staff have edited. `ending` is what follows "Made with" in its footer.
-fn edited_page(ending: Str) -> Text {
-  "<svg xmlns='http://www.w3.org/2000/svg'><text>Quelle assiette est incomplète ?</text>"
-    + "<text>Sort the Broken Plates · Print at actual size · Made with {ending}</text></svg>\n"
-}
-
-const first_recipe: Str = "--seed 1 --plates 3 --shards 9 --paper a4"
-
 test "topping up leaves an edited page alone, and then finds nothing to save" with scenarios {
   set_time_limit(120s)
-  mat = edited_page("{first_recipe} · Puzzle 944787")
+  (mat, recipe) = (stand_in(first_puzzle, translated_heading), "--seed 1 {usual}")
   with_tool(() => {
-    write_file("p/mat.svg", mat)
-    write_file("p/notes.txt", "Print on card.\n")
-    expect run_command("p --seed 1 --top-up") == CommandResult {
-      stdout: "Made with {first_recipe}\n"
-        + "sheet-1.svg\nsheet-2.svg\nsheet-3.svg\nkey-1.svg\nkey-2.svg\nkey-3.svg\n",
-    }
-
-    expect run_command("p {first_recipe} --top-up")
-      == CommandResult { stdout: "Made with {first_recipe}\n" }
-    expect read_file("p/mat.svg") == mat and read_file("p/notes.txt") == "Print on card.\n"
+    write_file("out/mat.svg", mat)
+    write_file("out/notes.txt", "Print on card.\n")
+    expect run_command("out --seed 1 --top-up")
+      == listing(recipe, usual_pages.filter(name => name != "mat.svg"))
+    expect run_command("out {recipe} --top-up") == listing(recipe, [])
+    expect read_file("out/mat.svg") == mat and read_file("out/notes.txt") == "Print on card.\n"
   })
 }
 
@@ -283,29 +230,20 @@ test "topping up lists the pages that it saved, in the usual order" with scenari
   recipe = "--seed 1 --plates 3 --shards 9 --finds 3 --paper a4"
   with_tool(() => {
     for name in ["sheet-1", "sheet-3", "finds-1", "finds-3", "mat", "key-2", "key-3"] {
-      write_file("p/{name}.svg", edited_page("{recipe} · Puzzle F3B89F"))
+      write_file("out/{name}.svg", stand_in("{recipe} · Puzzle F3B89F", translated_heading))
     }
 
-    expect run_command("p --top-up {recipe}")
-      == CommandResult { stdout: "Made with {recipe}\nsheet-2.svg\nfinds-2.svg\nkey-1.svg\n" }
+    expect run_command("out --top-up {recipe}")
+      == listing(recipe, ["sheet-2.svg", "finds-2.svg", "key-1.svg"])
   })
 }
 
 test "topping up a folder that doesn't exist saves every page" with scenarios {
   recipe = "--seed 41 --plates 2 --shards 6 --one-glaze --paper letter"
   with_tool(() => {
-    expect run_command("p {recipe} --top-up") == CommandResult {
-      stdout: "Made with {recipe}\nsheet-1.svg\nsheet-2.svg\nmat.svg\nkey-1.svg\nkey-2.svg\n",
-    }
+    expect run_command("out {recipe} --top-up") == listing(recipe, pages_of_two_plates)
   })
 }
-
-// Runs the tool on the folder whole/, and returns the names of the pages.
-fn save_whole(options: Str) -> List<Text> {
-  run_command("whole {options}").stdout.lines()[1..].map(name => "{name}")
-}
-
-fn whole_page(name: Str) -> Text { read_file("whole/{name}") else panic("a page is missing") }
 
 test "whichever pages are lost come back byte for byte, and the rest stay as they are" (
   seed: Int,
@@ -315,18 +253,19 @@ test "whichever pages are lost come back byte for byte, and the rest stay as the
   set_time_limit(120s)
   recipe = "{tiny}{each("", " --finds 2")} --paper {paper.name}"
   with_tool(() => {
-    var listing = "Made with --seed {seed} {recipe}\n", expected = Map<Text, Text>()
+    var lost = List<Text>(), expected = Map<Text, Text>()
     for at, name in save_whole("--seed={seed} {recipe}") {
       expected[name] = whole_page(name)
       if ((kept_bits >> at) & 1) == 1 {
         expected[name] += "<!-- edited -->"
         write_file("out/{name}", expected[name])
       } else {
-        listing += "{name}\n"
+        lost.push(name)
       }
     }
 
-    expect run_command("out --seed={seed} {recipe} --top-up") == CommandResult { stdout: listing }
+    expect run_command("out --seed={seed} {recipe} --top-up")
+      == listing("--seed {seed} {recipe}", lost)
     expect expected.all((name, svg) => read_file("out/{name}") == svg)
     expect pages_in_folder().size == expected.size
   })
@@ -343,7 +282,7 @@ test "topping up needs a seed, and can't replace" with scenarios {
 }
 
 test "topping up refuses something that's only named like a page" with scenarios {
-  mat = edited_page("{first_recipe} · Puzzle 944787")
+  mat = stand_in(first_puzzle, translated_heading)
   with_tool(() => {
     write_file("out/mat.svg", mat)
     write_file("out/key-2.svg", "<svg>mine</svg>\n")
@@ -352,22 +291,15 @@ test "topping up refuses something that's only named like a page" with scenarios
   })
 }
 
-fn other_puzzle(name: Str) -> CommandResult {
-  CommandResult {
-    exit_code: 1,
-    stderr: "broken-plates: {name} in out may be from another puzzle, since its footer doesn't have this one's options and code\n",
-  }
-}
-
 test "topping up refuses a folder with any page that may be another puzzle's" with scenarios {
   set_time_limit(120s)
-  mat = edited_page("{first_recipe} · Puzzle 944787")
+  mat = stand_in(first_puzzle, translated_heading)
   (name, page) = each(
     // Another version's, with a code or from before there were any.
-    ("sheet-1.svg", edited_page("{first_recipe} · Puzzle 3FA9C2")),
-    ("key-3.svg", edited_page(first_recipe)),
+    ("sheet-1.svg", stand_in("--seed 1 {usual} · Puzzle 3FA9C2")),
+    ("key-3.svg", stand_in("--seed 1 {usual}")),
     // One that has the same code by chance, and a name that this puzzle doesn't use.
-    ("finds-8.svg", edited_page("--seed 11 --plates 3 --shards 9 --paper a4 · Puzzle 944787")),
+    ("finds-8.svg", stand_in("--seed 11 {usual} · Puzzle 944787")),
     // Two puzzles' pages pasted together.
     ("key-1.svg", mat + earlier_page),
   )
@@ -412,18 +344,10 @@ test "topping up never mixes two papers' sheets, but other pages suit both" with
       expect run == other_paper("sheet-1.svg", made_on) and pages_in_folder() == before
     } else {
       saved = save_whole("{options} {topped_up_on}").filter(name => name.starts_with(lost))
-      expect run
-        == CommandResult { stdout: "Made with {options} {topped_up_on}\n{saved.join("\n")}\n" }
+      expect run == listing("{options} {topped_up_on}", saved) and not saved.is_empty()
       expect pages_in_folder().sorted() == (before + saved.map(name => whole_page(name))).sorted()
     }
   })
-}
-
-fn other_paper(name: Str, paper: Str) -> CommandResult {
-  CommandResult {
-    exit_code: 1,
-    stderr: "broken-plates: {name} in out was made with --paper {paper}, and sheets for two papers don't go together\n",
-  }
 }
 
 test "sheets that are already mixed don't pass for a folder that lacks none" with scenarios {
@@ -470,17 +394,11 @@ test "a top-up that's cut short changes no page, and another finishes the job" w
   })
 }
 
-// A page that has a heading, in its title too. `ending` is what follows "Made with" in its footer.
-fn headed_page(heading: Str, ending: Str) -> Text {
-  "<svg xmlns='http://www.w3.org/2000/svg'><title>{heading}</title><text>{heading}</text>"
-    + "<text>Sort the Broken Plates · Print at actual size · Made with {ending}</text></svg>\n"
-}
-
 test "a puzzle whose gap cut a plate in two isn't made again" with scenarios {
   set_time_limit(120s)
-  ending = "--seed 295 --plates 3 --shards 9 --paper a4 · Puzzle 9B98DB"
+  ending = "--seed 295 {usual} · Puzzle 9B98DB"
   with_tool(() => {
-    write_file("out/mat.svg", headed_page("Sort the Broken Plates", ending))
+    write_file("out/mat.svg", stand_in(ending, mat_heading))
     expect run_command("out --seed 295 --top-up") == other_puzzle("mat.svg")
   })
 }
@@ -488,24 +406,17 @@ test "a puzzle whose gap cut a plate in two isn't made again" with scenarios {
 test "a puzzle whose picture was on the missing shard isn't made again" with scenarios {
   recipe = "--seed 642 {tiny} --one-glaze --paper a4"
   with_tool(() => {
-    write_file("out/mat.svg", headed_page("Sort the Broken Plates", "{recipe} · Puzzle 9B8387"))
+    write_file("out/mat.svg", stand_in("{recipe} · Puzzle 9B8387", mat_heading))
     expect run_command("out {recipe} --top-up") == other_puzzle("mat.svg")
   })
 }
 
-// A page of the puzzle that --seed 1 makes.
-fn first_page(heading: Str) -> Text { headed_page(heading, "{first_recipe} · Puzzle 944787") }
-
-fn misnamed(name: Str, true_name: Str) -> CommandResult {
-  CommandResult {
-    exit_code: 1,
-    stderr: "broken-plates: {name} in out has the heading of {true_name}, so rename it or move it\n",
-  }
-}
-
 test "a sheet that was renamed doesn't pass for a lost one" with scenarios {
   set_time_limit(120s)
-  sheets = [first_page("Shards: sheet 1 of 3"), first_page("Shards: sheet 3 of 3")]
+  sheets = [
+    stand_in(first_puzzle, "Shards: sheet 1 of 3"),
+    stand_in(first_puzzle, "Shards: sheet 3 of 3"),
+  ]
   with_tool(() => {
     write_file("out/sheet-1.svg", sheets[0])
     write_file("out/sheet-2.svg", sheets[1])
@@ -517,12 +428,11 @@ test "a sheet that was renamed doesn't pass for a lost one" with scenarios {
 test "a page whose heading was translated is taken at its name" with scenarios {
   set_time_limit(120s)
   with_tool(() => {
-    write_file("p/sheet-1.svg", first_page("Shards: sheet 1 of 3"))
-    write_file("p/sheet-2.svg", first_page("Tessons : feuille 2 sur 3"))
-    write_file("p/key-3.svg", first_page("Key 3 of 3: the green butterfly plate"))
-    expect run_command("p --seed 1 --top-up") == CommandResult {
-      stdout: "Made with {first_recipe}\nsheet-3.svg\nmat.svg\nkey-1.svg\nkey-2.svg\n",
-    }
+    write_file("out/sheet-1.svg", stand_in(first_puzzle, "Shards: sheet 1 of 3"))
+    write_file("out/sheet-2.svg", stand_in(first_puzzle, "Tessons : feuille 2 sur 3"))
+    write_file("out/key-3.svg", stand_in(first_puzzle, "Key 3 of 3: the green butterfly plate"))
+    expect run_command("out --seed 1 --top-up")
+      == listing("--seed 1 {usual}", ["sheet-3.svg", "mat.svg", "key-1.svg", "key-2.svg"])
   })
 }
 
@@ -568,21 +478,14 @@ test "a page that still has its heading passes for no other" (
 
 test "replacing doesn't remove a backup of a page" with scenarios {
   set_time_limit(120s)
-  mat = first_page("Sort the Broken Plates")
-  backup = first_page("Key 1 of 3: the purple flower plate")
+  mat = stand_in(first_puzzle, mat_heading)
+  backup = stand_in(first_puzzle, first_key_heading)
   with_tool(() => {
     write_file("out/mat.svg", mat)
     write_file("out/key-2027.svg", backup)
     expect run_command("out --seed 7 --replace") == misnamed("key-2027.svg", "key-1.svg")
     expect pages_in_folder() == [mat] and read_file("out/key-2027.svg") == backup
   })
-}
-
-fn not_a_page(name: Str) -> CommandResult {
-  CommandResult {
-    exit_code: 1,
-    stderr: "broken-plates: {name} in out isn't from a puzzle, so move it or choose another folder\n",
-  }
 }
 
 test "replacing doesn't remove a drawing that has just the footer's opening words" with scenarios {
@@ -604,13 +507,13 @@ test "replacing removes a folder's files only if each is the page that its name 
 ) with scenarios {
   set_time_limit(120s)
   names = ["key-2.svg", "mat.svg", "sheet-1.svg"]
-  headings = ["Key 2 of 2: the red sun plate", "Sort the Broken Plates", "Shards: sheet 1 of 2"]
+  headings = ["Key 2 of 2: the red sun plate", mat_heading, "Shards: sheet 1 of 2"]
   recipe = "--seed -5 --plates 2 --shards 9 --finds 2 --one-glaze --paper letter"
   files = List.filled_by(3, at => match contents[at] {
-    :own_page => headed_page(headings[at], recipe)
-    :translated_page => edited_page(recipe)
-    :other_page => headed_page(headings[(at + 1) % 3], recipe)
-    :footer_cut_short(kept) => headed_page(headings[at], recipe[..Int(kept) % recipe.size])
+    :own_page => stand_in(recipe, headings[at])
+    :translated_page => stand_in(recipe, translated_heading)
+    :other_page => stand_in(recipe, headings[(at + 1) % 3])
+    :footer_cut_short(kept) => stand_in(recipe[..Int(kept) % recipe.size], headings[at])
   })
 
   with_tool(() => {
@@ -629,27 +532,23 @@ test "replacing removes a folder's files only if each is the page that its name 
 
 test "a run that can't replace says that a misnamed page is a puzzle's" with scenarios {
   with_tool(() => {
-    write_file("out/key-2027.svg", first_page("Key 1 of 3: the purple flower plate"))
-    expect run_command("out {tiny}").stderr.contains("already has a puzzle")
+    write_file("out/key-2027.svg", stand_in(first_puzzle, first_key_heading))
+    expect run_command("out {tiny}") == in_use()
   })
 }
 
 test "pages that an XML tool saved again are topped up, and then replaced" with scenarios {
   set_time_limit(120s)
-  mat = first_page("Sort the Broken Plates").replace("·", "&#183;")
-  key = first_page("Key 1 of 3: the purple flower plate").replace("·", "&#xb7;")
+  mat = stand_in(first_puzzle, mat_heading).replace("·", "&#183;")
+  key = stand_in(first_puzzle, first_key_heading).replace("·", "&#xb7;")
   with_tool(() => {
-    write_file("p/mat.svg", mat)
-    write_file("p/key-1.svg", key)
-    expect run_command("p --seed 1 --top-up") == CommandResult {
-      stdout: "Made with {first_recipe}\n"
-        + "sheet-1.svg\nsheet-2.svg\nsheet-3.svg\nkey-2.svg\nkey-3.svg\n",
-    }
-
-    expect read_file("p/mat.svg") == mat and read_file("p/key-1.svg") == key
-    expect run_command("p --seed 7 --replace") == CommandResult {
-      stdout: "Made with --seed 7 --plates 3 --shards 9 --paper a4\n"
-        + "sheet-1.svg\nsheet-2.svg\nsheet-3.svg\nmat.svg\nkey-1.svg\nkey-2.svg\nkey-3.svg\n",
-    }
+    write_file("out/mat.svg", mat)
+    write_file("out/key-1.svg", key)
+    expect run_command("out --seed 1 --top-up") == listing(
+      "--seed 1 {usual}",
+      usual_pages.filter(name => name is not "mat.svg" | "key-1.svg"),
+    )
+    expect read_file("out/mat.svg") == mat and read_file("out/key-1.svg") == key
+    expect run_command("out --seed 7 --replace") == listing("--seed 7 {usual}", usual_pages)
   })
 }
