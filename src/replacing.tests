@@ -26,9 +26,10 @@ test "any one page of an earlier puzzle is enough to refuse the folder" with sce
 }
 
 test "a run that can't replace says that a misnamed page is a puzzle's" with scenarios {
+  options = each(tiny, "--seed 7")
   with_tool(() => {
     write_file("out/key-2027.svg", stand_in(first_puzzle, first_key_heading))
-    expect run_command("out {tiny}") == in_use()
+    expect run_command("out {options}") == in_use()
   })
 }
 
@@ -163,8 +164,9 @@ test "replacing removes a folder's files only if each is the page that its name 
     if to_keep.is_empty() {
       expect run.exit_code == 0 and not pages_in_folder().any(svg => files.has(svg))
     } else {
+      // The first of them is named, whatever is wrong with it.
       expect run.exit_code == 1 and run.stdout == ""
-      expect to_keep.any(at => run.stderr.starts_with("broken-plates: {names[at]} in out "))
+      expect run.stderr.starts_with("broken-plates: {names[to_keep[0]]} in out ")
       expect pages_in_folder().sorted() == files.sorted()
     }
   })

@@ -127,6 +127,13 @@ test "topping up refuses a folder with any page that may be another puzzle's" wi
   })
 }
 
+test "a page with no code is refused even if it's the only one" with scenarios {
+  with_tool(() => {
+    write_file("out/mat.svg", stand_in("--seed 1 {usual}", mat_heading))
+    expect run_command("out --seed 1 --top-up") == other_puzzle("mat.svg")
+  })
+}
+
 test "another puzzle's pages don't pass for a folder that lacks none" with scenarios {
   with_tool(() => {
     expect run_command("out {tiny} --seed 2").exit_code == 0
@@ -140,6 +147,32 @@ test "a puzzle whose gap cut a plate in two isn't made again" with scenarios {
   with_tool(() => {
     write_file("out/mat.svg", stand_in(ending, mat_heading))
     expect run_command("out --seed 295 --top-up") == other_puzzle("mat.svg")
+  })
+}
+
+test "a puzzle whose plates were broken afresh is topped up by its own code" with scenarios {
+  set_time_limit(120s)
+  (recipe, name, page, saved) = each(
+    (
+      "--seed 295 {usual}",
+      "mat.svg",
+      stand_in("--seed 295 --plates 3 --shards 9 --paper letter · Puzzle 4964C5", mat_heading),
+      "sheet-1 sheet-2 sheet-3 key-1 key-2 key-3",
+    ),
+    (
+      "--seed 187 --plates 3 --shards 9 --finds 3 --paper a4",
+      "key-2.svg",
+      stand_in(
+        "--seed 187 --plates 3 --shards 9 --finds 3 --paper a4 · Puzzle 15CD7E",
+        "Key 2 of 3: the gray bird plate",
+      ),
+      "sheet-1 sheet-2 sheet-3 finds-1 finds-2 finds-3 mat key-1 key-3",
+    ),
+  )
+  with_tool(() => {
+    write_file("out/{name}", page)
+    expect run_command("out {recipe} --top-up")
+      == listing(recipe, saved.words().map(each => "{each}.svg"))
   })
 }
 
@@ -252,6 +285,27 @@ test "topping up never mixes two papers' sheets, but other pages suit both" with
   })
 }
 
+test "one sheet on the other paper is refused" with scenarios {
+  ending = "--seed 1 --plates 3 --shards 9 --paper letter · Puzzle 944787"
+  with_tool(() => {
+    write_file("out/sheet-1.svg", stand_in(ending, "Shards: sheet 1 of 3"))
+    expect run_command("out --seed 1 --top-up") == other_paper("sheet-1.svg", "letter")
+  })
+}
+
+test "a whole set of sheets on the other paper gets its mat and key" with scenarios {
+  options = "--seed 41 --plates 2 --shards 6 --one-glaze --paper"
+  with_tool(() => {
+    for at in 1..=2 {
+      sheet = stand_in("{options} letter · Puzzle BFFAF3", "Shards: sheet {at} of 2")
+      write_file("out/sheet-{at}.svg", sheet)
+    }
+
+    expect run_command("out {options} a4 --top-up")
+      == listing("{options} a4", ["mat.svg", "key-1.svg", "key-2.svg"])
+  })
+}
+
 test "sheets that are already mixed don't pass for a folder that lacks none" with scenarios {
   set_time_limit(120s)
   name = each("sheet-2.svg", "sheet-3.svg")
@@ -260,6 +314,38 @@ test "sheets that are already mixed don't pass for a folder that lacks none" wit
     expect not run_command("out {tiny} --seed 14").stdout.contains("sheet-3.svg")
     write_file("out/{name}", whole_page(name))
     expect run_command("out {tiny} --seed 14 --top-up") == other_paper(name, "letter")
+  })
+}
+
+// Which file is named when several are wrong
+
+test "a file that isn't a page is named before another puzzle's page" with scenarios {
+  with_tool(() => {
+    write_file("out/mat.svg", stand_in("--seed 7 {usual} · Puzzle 7EEAAC", mat_heading))
+    write_file("out/sheet-2.svg", "<svg>mine</svg>\n")
+    expect run_command("out --seed 1 --top-up") == not_a_page("sheet-2.svg")
+  })
+}
+
+test "misnamed and other puzzles' pages are named in turn, and the paper comes last"
+    with scenarios {
+  set_time_limit(120s)
+  options = "{tiny} --seed 1"
+  with_tool(() => {
+    _ = save_whole("{options} --paper letter")
+    write_file("out/sheet-1.svg", whole_page("sheet-1.svg"))
+    expect run_command("out {options} --top-up") == other_paper("sheet-1.svg", "letter")
+
+    // Each of these faults hides those before it.
+    for (name, page, refusal) in [
+      ("sheet-8.svg", whole_page("mat.svg"), misnamed("sheet-8.svg", "mat.svg")),
+      ("key-2.svg", copy earlier_page, other_puzzle("key-2.svg")),
+      ("key-1.svg", stand_in(first_puzzle, mat_heading), misnamed("key-1.svg", "mat.svg")),
+      ("sheet-9.svg", "<svg>mine</svg>", not_a_page("sheet-9.svg")),
+    ] {
+      write_file("out/{name}", page)
+      expect run_command("out {options} --top-up") == refusal
+    }
   })
 }
 

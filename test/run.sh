@@ -13,3 +13,14 @@ if cmp -s first/sheet-1.svg other/sheet-1.svg; then
   echo "two seeds made the same sheet"
   exit 1
 fi
+
+# The largest puzzle, with every option.
+options="--seed -5 --plates 8 --shards 16 --finds 4 --one-glaze --paper a4"
+"$PROGRAM" largest $options > printed
+{
+  echo "Made with $options"
+  seq -f 'sheet-%g.svg' 8
+  seq -f 'finds-%g.svg' 8
+  echo mat.svg
+  seq -f 'key-%g.svg' 8
+} | diff - printed
