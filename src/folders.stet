@@ -1,6 +1,6 @@
 // Saves a puzzle's pages, and keeps them apart from any other puzzle's.
 import io
-import ./labels
+import ./labels { is_page_name, is_sheet_name }
 import ./pages { Page }
 
 // The folder has a page of another puzzle.
@@ -17,14 +17,6 @@ pub data OtherPuzzle { name: Text }
 
 // The folder has a sheet on the other paper, and topping it up wouldn't leave one whole set.
 pub data OtherPaper { name: Text }
-
-fn is_sheet_name(name: Str) -> Bool { is_page_name(name) and name.starts_with("sheet-") }
-
-fn is_page_name(name: Str) -> Bool {
-  if name == "mat.svg" { return true }
-  (kind, some(number)) = (name.strip_suffix(".svg") else return false).cut('-') else return false
-  (kind == "sheet" or kind == "finds" or kind == "key") and number.parse_digits(10) is not none
-}
 
 // An earlier puzzle's pages all go before any new one is saved, since a sheet that was left over
 // would add shards that fit nothing.
@@ -214,16 +206,3 @@ fn check_heading(name: Str, contents: [u8]) {
 }
 
 fn path_in(folder: Path, name: Str) -> Path { "{folder}/{name}" }
-
-test is_page_name {
-  "mat.svg"          => true
-  "sheet-12.svg"     => true
-  "key-1.svg"        => true
-  "finds-3.svg"      => true
-  "finds.svg"        => false
-  "key-.svg"         => false
-  "key-old.svg"      => false
-  "sheet-1.svg.bak"  => false
-  "sheet-1-mine.svg" => false
-  "poster-1.svg"     => false
-}

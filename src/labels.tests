@@ -3,6 +3,26 @@ import ./pages { Edition }
 import ./paintings
 import ./puzzles
 
+test is_page_name {
+  "mat.svg"          => true
+  "sheet-12.svg"     => true
+  "key-1.svg"        => true
+  "finds-3.svg"      => true
+  "finds.svg"        => false
+  "key-.svg"         => false
+  "key-old.svg"      => false
+  "sheet-1.svg.bak"  => false
+  "sheet-1-mine.svg" => false
+  "mat-1.svg"        => false
+  "poster-1.svg"     => false
+}
+
+test is_sheet_name {
+  "sheet-01.svg" => true
+  "sheet.svg"    => false
+  "key-1.svg"    => false
+}
+
 test page_headed {
   "Sort the Broken Plates"                        => "mat.svg"
   "Shards: sheet 10 of 12"                        => "sheet-10.svg"

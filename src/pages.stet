@@ -5,6 +5,7 @@ import random { Rng }
 import sha256 { Sha256 }
 import ./finds
 import ./geometry { Edge, Vector }
+import ./labels { Label }
 import ./packing { Placement, Room }
 import ./paintings { Painting }
 import ./plates
@@ -59,8 +60,7 @@ fn code_of(puzzle: Puzzle, painted: [Painting]) -> Text {
 // `name` is a file's name, and `footer` is the last line of text in `svg`.
 pub data Page { name: Text, svg: Text, footer: Text }
 
-// Every page's footer starts with this. If a footer or a heading is reworded, labels.stet has to
-// know both wordings, for the sake of pages that were saved earlier.
+// Every page's footer starts with this.
 pub const signature: Str = "Sort the Broken Plates · Print at actual size"
 
 const margin = 10.0
@@ -108,8 +108,7 @@ pub fn Edition.sheets(self, edit rng: Rng) -> List<Page> {
     }
 
     @page(
-      "sheet-{sheet + 1}.svg",
-      "Shards: sheet {sheet + 1} of {count}",
+      labels.for_sheet(sheet + 1, count),
       "Cut out each shard along its black line.",
       @cutouts(shown, shards),
     )
@@ -127,8 +126,7 @@ pub fn Edition.finds(self) -> List<Page> {
     }
 
     @page(
-      "finds-{plate + 1}.svg",
-      "Finds {plate + 1} of {@puzzle.plates.size}: the {@paintings[plate].name()} plate",
+      labels.for_finds(plate + 1, @puzzle.plates.size, @paintings[plate].name()),
       "Cut out each find along its black line, and try it in the gap.",
       @cutouts([plate], shards),
     )
@@ -178,8 +176,7 @@ pub fn Edition.key(self) -> List<Page> {
       <g transform='translate({@paper.width / 2.0} {@paper.height / 2.0})'>{@assembled(plate)}</g>
       """
     @page(
-      "key-{plate + 1}.svg",
-      "Key {plate + 1} of {@puzzle.plates.size}: the {@paintings[plate].name()} plate",
+      labels.for_key(plate + 1, @puzzle.plates.size, @paintings[plate].name()),
       if plate == withheld.plate { "{answer}, outlined in red." } else { "Complete. {answer}." },
       body,
     )
@@ -242,12 +239,7 @@ pub fn Edition.mat(self) -> Page {
     <circle cx='{@paper.width / 2.0}' cy='{@paper.height / 2.0 + 8.0}' r='{plates.radius}'
       fill='none' stroke='#888' stroke-width='0.5' stroke-dasharray='3 2'/>
     """
-  @page(
-    "mat.svg",
-    "Sort the Broken Plates",
-    "Be a pottery restorer. Which plate is incomplete?",
-    body,
-  )
+  @page(labels.for_mat(), "Be a pottery restorer. Which plate is incomplete?", body)
 }
 
 fn points(outline: [Edge]) -> Text {
@@ -265,21 +257,21 @@ fn tag(label: Str, place: Vector, color: Str, ground: Str, scale: F64) -> Html {
     """
 }
 
-fn Edition.page(self, name: Str, title: Str, subtitle: Str, body: Html) -> Page {
+fn Edition.page(self, label: Label, subtitle: Str, body: Html) -> Page {
   (width, height) = (@paper.width, @paper.height)
   footer = "{signature} · Made with {@recipe} · Puzzle {@code}"
   footer_size = @paper.footer_size(footer)
   svg: Html = """
     <svg xmlns='http://www.w3.org/2000/svg' width='{width}mm' height='{height}mm'
       viewBox='0 0 {width} {height}' font-family='sans-serif' stroke-linejoin='round'>
-    <title>{title}</title>
+    <title>{label.heading}</title>
     {@paper.print_style()}
     <rect width='{width}' height='{height}' fill='white'/>
-    <text x='{margin}' y='{margin + 5.0}' font-size='6' font-weight='bold'>{title}</text>
+    <text x='{margin}' y='{margin + 5.0}' font-size='6' font-weight='bold'>{label.heading}</text>
     <text x='{margin}' y='{margin + 11.0}' font-size='4'>{subtitle}</text>
     {body}
     <text x='{margin}' y='{height - margin}' font-size='{footer_size}' fill='#666'>{footer}</text>
     </svg>
     """
-  Page { name, svg: svg.xml() + "\n", footer }
+  Page { name: label.name, svg: svg.xml() + "\n", footer }
 }
