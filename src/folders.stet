@@ -1,7 +1,7 @@
 // Saves a puzzle's pages, and keeps them apart from any other puzzle's.
 import io
 import ./labels { is_page_name, is_sheet_name }
-import ./pages { Page }
+import ./pages { Page, Printout }
 
 // The folder has a page of another puzzle.
 pub type InUse {}
@@ -83,15 +83,15 @@ pub fn save(folder: Path, all: [Page], may_replace: Bool) {
 }
 
 // Saves those of a puzzle's pages that the folder lacks, and returns their names. Those that it has
-// may be from `all`, or from the same puzzle `on_other_paper`.
-pub fn top_up(folder: Path, all: [Page], on_other_paper: [Page]) -> List<Text> {
+// may be `wanted`, or from the same puzzle `on_other_paper`.
+pub fn top_up(folder: Path, wanted: Printout, on_other_paper: Printout) -> List<Text> {
   // None of these changes or removes a file.
   claim never uses files except [files.read, io.make_folders, io.lock, io.sync, io.save_new]
   claim before io.list_names(listed) { listed == folder and io.lock returned _ }
 
   // Only the puzzle's pages are saved, just as they were drawn.
   claim before io.save_new(path, contents, _) {
-    any page in all {
+    any page in wanted.pages {
       path == path_in(folder, page.name) and contents == page.svg.bytes
     }
   }
@@ -100,22 +100,22 @@ pub fn top_up(folder: Path, all: [Page], on_other_paper: [Page]) -> List<Text> {
   claim before io.save_new(_, _, _) {
     last io.list_names returned names and every name in names {
       if is_page_name(name) {
-        was_from(folder, name, all) or was_from(folder, name, on_other_paper)
+        was_from(folder, name, wanted) or was_from(folder, name, on_other_paper)
       }
     }
   }
 
   claim before io.save_new(path, _, _) {
-    last io.list_names returned names and any page in all {
+    last io.list_names returned names and any page in wanted.pages {
       path == path_in(folder, page.name) and every name in names {
-        if is_sheet_name(page.name) and is_sheet_name(name) { was_from(folder, name, all) }
+        if is_sheet_name(page.name) and is_sheet_name(name) { was_from(folder, name, wanted) }
       }
     }
   }
 
   // Afterward each page is there, and those that were found are this puzzle's.
   claim if succeeds {
-    last io.list_names returned names and every page in all {
+    last io.list_names returned names and every page in wanted.pages {
       names.has(page.name) or any io.save_new(path, contents, _) returned _ {
         path == path_in(folder, page.name) and contents == page.svg.bytes
       }
@@ -125,7 +125,7 @@ pub fn top_up(folder: Path, all: [Page], on_other_paper: [Page]) -> List<Text> {
   claim if succeeds {
     last io.list_names returned names and every name in names {
       if is_page_name(name) {
-        was_from(folder, name, all) or was_from(folder, name, on_other_paper)
+        was_from(folder, name, wanted) or was_from(folder, name, on_other_paper)
       }
     }
   }
@@ -143,13 +143,13 @@ pub fn top_up(folder: Path, all: [Page], on_other_paper: [Page]) -> List<Text> {
   for at, name in names {
     invariant every each in other_sheets { names.has(each) }
     invariant every each in names[..at] {
-      if is_sheet_name(each) { other_sheets.has(each) or was_from(folder, each, all) }
+      if is_sheet_name(each) { other_sheets.has(each) or was_from(folder, each, wanted) }
     }
 
     if not is_page_name(name) { continue }
     contents = io.read(path_in(folder, name))
     check_heading(name, contents)
-    if has_footer_of(contents, all) { continue }
+    if has_footer_of(contents, wanted) { continue }
     if not has_footer_of(contents, on_other_paper) { fail OtherPuzzle { name } }
     if is_sheet_name(name) { other_sheets.push(name) }
   }
@@ -157,12 +157,13 @@ pub fn top_up(folder: Path, all: [Page], on_other_paper: [Page]) -> List<Text> {
   // Each paper shares out the shards in its own way, and may need more sheets for them. So a mix
   // would have some shards twice, and lack others.
   if other_sheets.first() is some(name) {
-    needed = names + all.map(page => page.name) + on_other_paper.map(page => page.name)
+    needed =
+      names + wanted.pages.map(page => page.name) + on_other_paper.pages.map(page => page.name)
     if needed.any(each => is_sheet_name(each) and not other_sheets.has(each)) {
       fail OtherPaper { name }
     }
 
-    prove every page in all {
+    prove every page in wanted.pages {
       if is_sheet_name(page.name) { names.has(page.name) }
     }
   }
@@ -170,24 +171,24 @@ pub fn top_up(folder: Path, all: [Page], on_other_paper: [Page]) -> List<Text> {
   // A run that was cut short may have left a page whose name wouldn't yet survive a power cut.
   io.sync(folder)
 
-  lacking = all.filter(page => not names.has(page.name))
+  lacking = wanted.pages.filter(page => not names.has(page.name))
   for page in lacking { io.save_new(path_in(folder, page.name), page.svg) }
   lacking.map(page => page.name)
 }
 
 // Whether the file was read, had the footer of these pages, and wasn't under another's name.
-spec fn was_from(folder: Path, name: Str, all: [Page]) -> Bool {
+spec fn was_from(folder: Path, name: Str, printout: Printout) -> Bool {
   any io.read(path, _) returned contents {
     path == path_in(folder, name)
-      and has_footer_of(contents, all)
+      and has_footer_of(contents, printout)
       and labels.true_name(name, contents) is none
   }
 }
 
 // Whether a file has these pages' footer, and no other. The rest of it may have been edited.
-fn has_footer_of(contents: [u8], all: [Page]) -> Bool {
+fn has_footer_of(contents: [u8], printout: Printout) -> Bool {
   footers = labels.footers(contents)
-  not footers.is_empty() and all.any(page => footers.all(footer => footer.starts_with(page.footer)))
+  not footers.is_empty() and footers.all(footer => footer.starts_with(printout.footer))
 }
 
 // Only a plain file is read, since reading a named pipe would wait forever.

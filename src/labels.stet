@@ -3,7 +3,9 @@
 // reworded, its reader has to know both wordings, for the sake of pages that were saved earlier.
 import html
 import scan
-import ./pages { Paper, signature }
+import ./finds { FindCount }
+import ./papers { Paper }
+import ./puzzles { PlateCount, ShardCount }
 
 // Names
 
@@ -94,7 +96,30 @@ fn holds_words(element: Str) -> Bool {
 
 // Footers
 
+const signature: Str = "Sort the Broken Plates · Print at actual size"
 const numerals = ascii_set("-0123456789")
+
+// The options that make the same pages again.
+pub data Recipe {
+  seed: Int,
+  plates: PlateCount,
+  shards: ShardCount,
+  finds: FindCount?,
+  one_glaze: Bool,
+  paper: Paper,
+}
+
+// A footer has this, and so does the first line that the command prints. `gives_options` reads it.
+pub fn Recipe.made_with(self) -> Text {
+  finds_option = if @finds is some(count) { " --finds {count}" } else { "" }
+  glaze = if @one_glaze { " --one-glaze" } else { "" }
+  "Made with --seed {@seed} --plates {@plates} --shards {@shards}{finds_option}{glaze}"
+    + " --paper {@paper.name}"
+}
+
+pub fn footer(recipe: Recipe, code: Str) -> Text {
+  "{signature} · {recipe.made_with()} · Puzzle {code}"
+}
 
 // Each footer in a file, with or without a code, and any words that follow it.
 pub fn footers(contents: [u8]) -> List<Text> {

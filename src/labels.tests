@@ -1,5 +1,5 @@
 import random
-import ./pages { Edition }
+import ./pages
 import ./paintings
 import ./puzzles
 
@@ -72,12 +72,17 @@ test "one heading that fits a file's name is enough" {
 // Eight plates have every glaze and every picture.
 test "every page that's drawn is known by its heading, under any name" {
   var rng = random.new(1)
-  edition = Edition(puzzles.make(edit rng, 8, 3, 2), paintings.choose(edit rng, 8, false), :a4, "")
-  all = edition.sheets(edit rng) + edition.finds() + [edition.mat()] + edition.key()
+  (puzzle, painted) = (puzzles.make(edit rng, 8, 3, 2), paintings.choose(edit rng, 8, false))
+  all = pages.draw(rng, puzzle, painted, pages.recipe_for(:a4)).pages
   for at, page in all {
     expect true_name(page.name, page.svg) is none
     expect true_name(all[(at + 1) % all.size].name, page.svg) == page.name
   }
+}
+
+test "the footer of any options is read back as it was written" (recipe: Recipe) {
+  written = footer(recipe, "3FA9C2")
+  expect footers("<text>{written}</text>") == [written]
 }
 
 test "the opening words are only a footer if they go on with all of the options" {
@@ -116,16 +121,16 @@ fn respelled(edit rng: random.Rng, words: Str) -> Text {
 
 test "a footer and a heading read the same whichever characters are written by number" (seed: u32) {
   var rng = random.new(seed)
-  footer = "{signature} · Made with --seed -7 --plates 3 --shards 9 --paper a4 · Puzzle 3FA9C2"
+  line = "{signature} · Made with --seed -7 --plates 3 --shards 9 --paper a4 · Puzzle 3FA9C2"
   element = each("title", "text")
   svg = "<svg><{element}>{respelled(edit rng, "Key 1 of 3: the red sun plate")}</{element}>"
-    + "<text>{respelled(edit rng, footer)}</text></svg>"
-  expect footers(svg) == [footer]
+    + "<text>{respelled(edit rng, line)}</text></svg>"
+  expect footers(svg) == [line]
   expect true_name("key-1.svg", svg) is none and true_name("key-2.svg", svg) == "key-1.svg"
 }
 
 test "a number that's shown as it's written, or is no character's, isn't a footer's dot" {
-  footer = "{signature} · Made with --seed 7 --plates 3 --shards 9 --paper a4"
+  line = "{signature} · Made with --seed 7 --plates 3 --shards 9 --paper a4"
   dot = each("&amp;#183;", "&#38;#183;", "&#184;", "&#x183;", "&#;", "&#18446744073709551799;")
-  expect not has_footer(footer.replace("·", dot))
+  expect not has_footer(line.replace("·", dot))
 }

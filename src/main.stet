@@ -3,8 +3,10 @@ import io
 import random
 import ./finds { FindCount }
 import ./folders
-import ./pages { Edition, Page, Paper }
+import ./labels { Recipe }
+import ./pages
 import ./paintings
+import ./papers { Paper }
 import ./puzzles { PlateCount, ShardCount }
 
 // Makes a paper puzzle of broken plates with one shard missing, and saves its pages in FOLDER.
@@ -47,37 +49,40 @@ claim before folders.top_up(folder, _, _) {
   }
 }
 
-// The options that make the same puzzle again.
-fn Options.recipe(self, seed: Int) -> Text {
-  finds_option = if @finds is some(count) { " --finds {count}" } else { "" }
-  glaze = if @one_glaze { " --one-glaze" } else { "" }
-  "--seed {seed} --plates {@plates} --shards {@shards}{finds_option}{glaze} --paper {@paper.name}"
-}
-
-fn make_pages(options: Options, seed: Int) -> List<Page> {
-  var rng = random.new(seed)
-  puzzle = puzzles.make(edit rng, options.plates, options.shards, options.finds)
-  painted = paintings.choose(edit rng, options.plates, options.one_glaze)
-  edition = Edition(puzzle, painted, options.paper, options.recipe(seed))
-  edition.sheets(edit rng) + edition.finds() + [edition.mat()] + edition.key()
+fn Options.recipe(self, seed: Int) -> Recipe {
+  Recipe {
+    seed,
+    plates: @plates,
+    shards: @shards,
+    finds: @finds,
+    one_glaze: @one_glaze,
+    paper: @paper,
+  }
 }
 
 // Returns the names of the pages that it saved.
-fn save_pages(options: Options, seed: Int) -> List<Text> {
-  all = make_pages(options, seed)
+fn save_pages(options: Options, recipe: Recipe) -> List<Text> {
+  var rng = random.new(recipe.seed)
+  puzzle = puzzles.make(edit rng, recipe.plates, recipe.shards, recipe.finds)
+  painted = paintings.choose(edit rng, recipe.plates, recipe.one_glaze)
+  printout = pages.draw(rng, puzzle, painted, recipe)
   if options.top_up {
-    on_other_paper = make_pages(Options { ..options, paper: options.paper.other() }, seed)
-    return folders.top_up(options.folder.path(), all, on_other_paper)
+    // The folder's pages may be on the other paper, and only packing the shards for it tells how
+    // many sheets that takes. Both papers start from the same state of `rng`, as their own runs do.
+    on_other_paper =
+      pages.draw(rng, puzzle, painted, Recipe { ..recipe, paper: recipe.paper.other() })
+    return folders.top_up(options.folder.path(), printout, on_other_paper)
   }
 
-  folders.save(options.folder.path(), all, options.replace)
-  all.map(page => page.name)
+  folders.save(options.folder.path(), printout.pages, options.replace)
+  printout.pages.map(page => page.name)
 }
 
 fn main() -> u8 {
   options = cli.read<Options>("broken-plates") catch e { return cli.report(e) }
   seed = options.seed else Random.below(1_000_000)  // Six digits are easy to copy from a page.
-  saved = save_pages(options, seed) catch e {
+  recipe = options.recipe(seed)
+  saved = save_pages(options, recipe) catch e {
     return match e {
       puzzles.NoRoom(_) => {
         io.report(1, "broken-plates: the cracks wouldn't fit with --seed {seed}, so try another")
@@ -113,7 +118,7 @@ fn main() -> u8 {
     }
   }
 
-  Console.print("Made with {options.recipe(seed)}")
+  Console.print(recipe.made_with())
   for name in saved { Console.print(name) }
   0
 }

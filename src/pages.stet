@@ -5,40 +5,37 @@ import random { Rng }
 import sha256 { Sha256 }
 import ./finds
 import ./geometry { Edge, Vector }
-import ./labels { Label }
+import ./labels { Label, Recipe }
 import ./packing { Placement, Room }
 import ./paintings { Painting }
+import ./papers { Paper }
 import ./plates
 import ./puzzles { Piece, Puzzle }
 import ./scissors
 
-pub table Paper | width: F64 | height: F64 {
-  a4            | 210.0      | 297.0
-  letter        | 215.9      | 279.4
+// All of a puzzle's pages on one paper, in the order that they're listed, and the footer that each
+// of them has.
+pub data Printout { pages: List<Page>, footer: Text }
+
+// `name` is a file's name.
+pub data Page { name: Text, svg: Text }
+
+// What all of a puzzle's pages are drawn from.
+pub type Edition { puzzle: Puzzle, paintings: List<Painting>, paper: Paper, footer: Text }
+
+// The shards are turned and packed by a copy of `start`.
+pub fn draw(start: Rng, puzzle: Puzzle, painted: [Painting], recipe: Recipe) -> Printout {
+  var rng = copy start
+  edition = Edition(puzzle, copy painted, recipe)
+  Printout {
+    pages: edition.sheets(edit rng) + edition.finds() + [edition.mat()] + edition.key(),
+    footer: edition.footer,
+  }
 }
 
-pub table Paper.other(self) -> Paper {
-  :a4     => :letter
-  :letter => :a4
-}
-
-// What all of a puzzle's pages are drawn from. The recipe is the options that make it again.
-pub type Edition {
-  puzzle: Puzzle,
-  paintings: List<Painting>,
-  paper: Paper,
-  recipe: Text,
-  code: Text,
-}
-
-pub fn Edition.new(
-  take puzzle: Puzzle,
-  take paintings: List<Painting>,
-  paper: Paper,
-  take recipe: Text,
-) -> Edition {
-  code = code_of(puzzle, paintings)
-  Edition { puzzle, paintings, paper, recipe, code }
+pub fn Edition.new(take puzzle: Puzzle, take paintings: List<Painting>, recipe: Recipe) -> Edition {
+  footer = labels.footer(recipe, code_of(puzzle, paintings))
+  Edition { puzzle, paintings, paper: recipe.paper, footer }
 }
 
 // Six hex digits that tell one puzzle from another. They come from the plates, shards and finds as
@@ -57,12 +54,6 @@ fn code_of(puzzle: Puzzle, painted: [Painting]) -> Text {
   codec.hex(hash.digest()[..3]).upper_ascii()
 }
 
-// `name` is a file's name, and `footer` is the last line of text in `svg`.
-pub data Page { name: Text, svg: Text, footer: Text }
-
-// Every page's footer starts with this.
-pub const signature: Str = "Sort the Broken Plates · Print at actual size"
-
 const margin = 10.0
 const header_height = 14.0
 const footer_height = 5.0
@@ -71,31 +62,23 @@ const red: Str = "#e00000"
 
 fn whole_mm(mm: F64) -> Int { mm.floor().to_int() else panic("paper has a size") }
 
-fn Paper.room(self) -> Room {
+fn room_on(paper: Paper) -> Room {
   Room {
-    width: whole_mm(@width - 2.0 * margin),
-    height: whole_mm(@height - 2.0 * margin - header_height - footer_height),
+    width: whole_mm(paper.width - 2.0 * margin),
+    height: whole_mm(paper.height - 2.0 * margin - header_height - footer_height),
   }
 }
 
 // The footer's font size, which is smaller if the seed and options would take it into the margin.
 // In a wide font such as DejaVu Sans, its characters average up to 0.52 of that size.
-fn Paper.footer_size(self, footer: Str) -> F64 {
-  min(2.6, (@width - 2.0 * margin) / (0.53 * F64(footer.char_count()))).round_to(2)
-}
-
-// Without this, a browser adds margins of its own, and the page no longer prints at actual size.
-fn Paper.print_style(self) -> Html {
-  match self {
-    :a4 => "<style>@page \{ size: A4; margin: 0 }</style>"
-    :letter => "<style>@page \{ size: letter; margin: 0 }</style>"
-  }
+fn footer_size(paper: Paper, footer: Str) -> F64 {
+  min(2.6, (paper.width - 2.0 * margin) / (0.53 * F64(footer.char_count()))).round_to(2)
 }
 
 // The sheets to cut up, which hold every shard but the withheld one.
-pub fn Edition.sheets(self, edit rng: Rng) -> List<Page> {
+fn Edition.sheets(self, edit rng: Rng) -> List<Page> {
   outlines = @puzzle.printed.map(piece => copy @puzzle.outline(piece))
-  placements = packing.pack(edit rng, outlines, @paper.room())
+  placements = packing.pack(edit rng, outlines, room_on(@paper))
   count = (placements.map(placement => placement.sheet).max() else panic("shards are printed")) + 1
 
   List.filled_by(count, sheet => {
@@ -207,7 +190,7 @@ fn Edition.assembled(self, plate: Size) -> Html {
 }
 
 // The instructions, and a ring to rebuild a plate in.
-pub fn Edition.mat(self) -> Page {
+fn Edition.mat(self) -> Page {
   has_finds = not @puzzle.finds.is_empty()
   steps = [
     "1. Sort the shards by their colors and patterns. They come from {@puzzle.plates.size} plates.",
@@ -259,8 +242,7 @@ fn tag(label: Str, place: Vector, color: Str, ground: Str, scale: F64) -> Html {
 
 fn Edition.page(self, label: Label, subtitle: Str, body: Html) -> Page {
   (width, height) = (@paper.width, @paper.height)
-  footer = "{signature} · Made with {@recipe} · Puzzle {@code}"
-  footer_size = @paper.footer_size(footer)
+  font_size = footer_size(@paper, @footer)
   svg: Html = """
     <svg xmlns='http://www.w3.org/2000/svg' width='{width}mm' height='{height}mm'
       viewBox='0 0 {width} {height}' font-family='sans-serif' stroke-linejoin='round'>
@@ -270,8 +252,8 @@ fn Edition.page(self, label: Label, subtitle: Str, body: Html) -> Page {
     <text x='{margin}' y='{margin + 5.0}' font-size='6' font-weight='bold'>{label.heading}</text>
     <text x='{margin}' y='{margin + 11.0}' font-size='4'>{subtitle}</text>
     {body}
-    <text x='{margin}' y='{height - margin}' font-size='{footer_size}' fill='#666'>{footer}</text>
+    <text x='{margin}' y='{height - margin}' font-size='{font_size}' fill='#666'>{@footer}</text>
     </svg>
     """
-  Page { name: label.name, svg: svg.xml() + "\n", footer }
+  Page { name: label.name, svg: svg.xml() + "\n" }
 }

@@ -1,8 +1,13 @@
 import ./finds { FindCount }
 
+// Every test's pages have these options in their footers, whichever puzzle they show.
+pub fn recipe_for(paper: Paper) -> Recipe {
+  Recipe { seed: 0, plates: 2, shards: 4, finds: none, one_glaze: false, paper }
+}
+
 fn edition(edit rng: Rng, paper: Paper, find_count: FindCount? = none) -> Edition {
   puzzle = puzzles.make(edit rng, 2, 4, find_count)
-  Edition(puzzle, paintings.choose(edit rng, 2, false), paper, "")
+  Edition(puzzle, paintings.choose(edit rng, 2, false), recipe_for(paper))
 }
 
 fn times_in(all: [Page], text: Str) -> Int { all.sum(page => page.svg.count(text)) }
@@ -38,7 +43,7 @@ test "every page of the key gives the answer, and no other page does" (seed: u32
 }
 
 fn footer(page: Page) -> Str {
-  (page.svg.cut_text(signature).1 else panic("no footer")).cut('<').0
+  (page.svg.cut_text("Made with").1 else panic("no footer")).cut('<').0
 }
 
 // The two stand for what two versions of the program make from the same options.
@@ -49,7 +54,7 @@ test "another puzzle's key has another footer, even if the options were the same
 }
 
 test "either paper has the room that finds are packed in" {
-  room = each(Paper.all).room()
+  room = room_on(each(Paper.all))
   expect finds.room.width <= room.width and finds.room.height <= room.height
 }
 

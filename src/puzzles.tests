@@ -102,8 +102,8 @@ test "no letter, and no rank by length or area, is right more often than another
 
 // The footer of a key that was made with the same options as every other here.
 fn footer(puzzle: Puzzle, painted: [Painting]) -> Text {
-  edition = pages.Edition(puzzle, copy painted, :a4, "")
-  (edition.key()[0].svg.cut_text(pages.signature).1 else panic("no footer")).cut('<').0
+  edition = pages.Edition(puzzle, copy painted, pages.recipe_for(:a4))
+  (edition.key()[0].svg.cut_text("Made with").1 else panic("no footer")).cut('<').0
 }
 
 // Moves one corner of a crack by 0.01 mm.
@@ -169,7 +169,7 @@ test "a change to a false find's outline, or to the letters, changes the footer"
 }
 
 fn finds_without_code(puzzle: Puzzle, painted: [Painting]) -> List<Text> {
-  edition = pages.Edition(puzzle, copy painted, :a4, "")
+  edition = pages.Edition(puzzle, copy painted, pages.recipe_for(:a4))
   edition.finds().map(page => copy page.svg.cut_text(" · Puzzle ").0)
 }
 

@@ -1,7 +1,7 @@
 // Runs the whole tool with --top-up.
 import server/scenarios { check_concurrent, read_file, run_command, write_file }
 import ./main { with_tool }
-import ./pages { Paper }
+import ./papers { Paper }
 import ./runs {
   earlier_page, first_key_heading, first_puzzle, listing, mat_heading, misnamed, not_a_page,
   other_paper, other_puzzle, pages_in_folder, pages_of_two_plates, save_whole, stand_in, tiny,
