@@ -21,7 +21,7 @@ pub data Printout { pages: List<Page>, footer: Text }
 pub data Page { name: Text, svg: Text }
 
 // What all of a puzzle's pages are drawn from.
-pub type Edition { puzzle: Puzzle, paintings: List<Painting>, paper: Paper, footer: Text }
+type Edition { puzzle: Puzzle, paintings: List<Painting>, paper: Paper, footer: Text }
 
 // The shards are turned and packed by a copy of `start`.
 pub fn draw(start: Rng, puzzle: Puzzle, painted: [Painting], recipe: Recipe) -> Printout {
@@ -33,7 +33,7 @@ pub fn draw(start: Rng, puzzle: Puzzle, painted: [Painting], recipe: Recipe) -> 
   }
 }
 
-pub fn Edition.new(take puzzle: Puzzle, take paintings: List<Painting>, recipe: Recipe) -> Edition {
+fn Edition.new(take puzzle: Puzzle, take paintings: List<Painting>, recipe: Recipe) -> Edition {
   footer = labels.footer(recipe, code_of(puzzle, paintings))
   Edition { puzzle, paintings, paper: recipe.paper, footer }
 }
@@ -99,7 +99,7 @@ fn Edition.sheets(self, edit rng: Rng) -> List<Page> {
 }
 
 // One page for each plate, if there are finds. These differ in nothing but the plate.
-pub fn Edition.finds(self) -> List<Page> {
+fn Edition.finds(self) -> List<Page> {
   if @puzzle.finds.is_empty() { return [] }
 
   List.filled_by(@puzzle.plates.size, plate => {
@@ -147,7 +147,7 @@ fn loose_shard(id: Int, label: Str, plate: Size, outline: [Edge], placement: Pla
 }
 
 // One page for each plate, which shows it assembled.
-pub fn Edition.key(self) -> List<Page> {
+fn Edition.key(self) -> List<Page> {
   withheld = @puzzle.withheld
   var answer =
     "The {@paintings[withheld.plate].name()} plate is missing shard {@puzzle.number(withheld)}"

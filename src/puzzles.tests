@@ -1,9 +1,4 @@
 import math
-import ./bands { Pattern }
-import ./glazes { Glaze }
-import ./pages
-import ./paintings { Painting }
-import ./pictures { Picture }
 import ./shapes
 
 type FewPlates = Int where 2 <= it <= 3
@@ -100,95 +95,6 @@ test "no letter, and no rank by length or area, is right more often than another
   for times in by_letter + by_length + by_area { expect F64(times).is_near(30.0, leeway) }
 }
 
-// The footer of a key that was made with the same options as every other here.
-fn footer(puzzle: Puzzle, painted: [Painting]) -> Text {
-  edition = pages.Edition(puzzle, copy painted, pages.recipe_for(:a4))
-  (edition.key()[0].svg.cut_text("Made with").1 else panic("no footer")).cut('<').0
-}
-
-// Moves one corner of a crack by 0.01 mm.
-fn nudge_a_crack(edit rng: Rng, edit plate: Plate) {
-  cracks = plate.cracks().filter(crack => crack.path.size > 1)
-  crack = cracks[rng.below(cracks.size)]
-  var path = copy crack.path
-  at = rng.below(path.size - 1)
-  path[at].to.x += 1
-  path[at + 1].from.x += 1
-  expect plate.redraw(crack, path)
-}
-
-fn next_after<T: Equal + Copy>(all: [T], item: T) -> T {
-  all[((all.find(item) else panic("it's one of them")) + 1) % all.size]
-}
-
-type Change = crack | glaze | picture | pattern | band_width | dark_band | numbering | withheld
-
-// Two codes agree by chance once in 16 million tries.
-test "any one change to a puzzle changes its footer" (seed: u32) {
-  var rng = random.new(seed)
-  puzzle = make(edit rng, 2, 3)
-  painted = paintings.choose(edit rng, 2, false)
-  before = footer(puzzle, painted)
-  for change in Change.all {
-    var changed = copy puzzle, repainted = copy painted
-    (plate, band, at) = (rng.below(2), rng.below(3), rng.below(5))
-    edit painting = repainted[plate]
-    match change {
-      :crack => nudge_a_crack(edit rng, edit changed.plates[plate])
-      :glaze => painting.glaze = next_after(Glaze.all, painting.glaze)
-      :picture => painting.picture = next_after(Picture.all, painting.picture)
-      :pattern =>
-        painting.bands[band].pattern = next_after(Pattern.all, painting.bands[band].pattern)
-      :band_width => painting.bands[band].inner += 1.0
-      :dark_band => painting.bands[band].is_dark = not painting.bands[band].is_dark
-      :numbering => changed.printed.swap(at, at + 1)
-      :withheld => swap(edit changed.withheld, edit changed.printed[at])
-    }
-
-    expect footer(changed, repainted) != before
-  }
-}
-
-test "a change to a false find's outline, or to the letters, changes the footer" (seed: u32) {
-  var rng = random.new(seed)
-  puzzle = make(edit rng, 2, 3, 3)
-  painted = paintings.choose(edit rng, 2, false)
-  wrong = [0, 1, 2].filter(at => puzzle.right_find() != at)
-
-  var relettered = copy puzzle, redrawn = copy puzzle
-  relettered.finds.swap(wrong[0], wrong[1])
-  edit find = redrawn.finds[wrong[rng.below(2)]]
-  crack = copy find.plate.cracks_around(find.shard)[0]
-  var path = copy crack.path
-  path[0].to.x += 1
-  path[1].from.x += 1
-  expect find.plate.redraw(crack, path)
-
-  before = footer(puzzle, painted)
-  expect footer(relettered, painted) != before and footer(redrawn, painted) != before
-}
-
-fn finds_without_code(puzzle: Puzzle, painted: [Painting]) -> List<Text> {
-  edition = pages.Edition(puzzle, copy painted, pages.recipe_for(:a4))
-  edition.finds().map(page => copy page.svg.cut_text(" · Puzzle ").0)
-}
-
-test "the finds pages are the same whichever plate is incomplete and whichever find is right" (
-  seed: u32,
-) {
-  var rng = random.new(seed)
-  puzzle = make(edit rng, 2, 3, 3)
-  painted = paintings.choose(edit rng, 2, false)
-  before = finds_without_code(puzzle, painted)
-  for find in puzzle.finds {
-    var all = copy puzzle.plates
-    all[puzzle.withheld.plate] = find.plate
-    all.swap(0, 1)
-    withheld = Piece { plate: 1 - puzzle.withheld.plate, shard: find.shard }
-    expect finds_without_code(checked(edit rng, all, withheld, puzzle.finds), painted) == before
-  }
-}
-
 // How many pieces a plate's printed shards make, once all that share an edge are glued together.
 fn count_when_glued(puzzle: Puzzle, plate: Size) -> Int {
   var glued = List<List<Edge>>()
@@ -243,4 +149,56 @@ test "the missing shard leaves half of its plate's middle" {
   var rng = random.new(642)
   puzzle = make(edit rng, 2, 3)
   expect share_of_middle(puzzle.outline(puzzle.withheld)) <= 0.5
+}
+
+// The rest is for pages.tests, which needs puzzles that differ in one thing, and can't edit one.
+
+pub type Change = crack | numbering | withheld
+
+pub fn with_change(edit rng: Rng, puzzle: Puzzle, change: Change) -> Puzzle {
+  var changed = copy puzzle
+  (plate, at) = (rng.below(puzzle.plates.size), rng.below(puzzle.printed.size - 1))
+  match change {
+    :crack => nudge_a_crack(edit rng, edit changed.plates[plate], puzzle.plates[plate].cracks())
+    :numbering => changed.printed.swap(at, at + 1)
+    :withheld => swap(edit changed.withheld, edit changed.printed[at])
+  }
+
+  changed
+}
+
+pub fn with_find_nudged(edit rng: Rng, puzzle: Puzzle, at: Size) -> Puzzle {
+  var changed = copy puzzle
+  cracks = puzzle.finds[at].plate.cracks_around(puzzle.finds[at].shard)
+  nudge_a_crack(edit rng, edit changed.finds[at].plate, cracks)
+  changed
+}
+
+pub fn with_letters_swapped(puzzle: Puzzle, a: Size, b: Size) -> Puzzle {
+  var changed = copy puzzle
+  changed.finds.swap(a, b)
+  changed
+}
+
+// The other of two plates becomes the incomplete one, and this find completes it.
+pub fn with_other_answer(edit rng: Rng, puzzle: Puzzle, find: Find) -> Puzzle {
+  var all = copy puzzle.plates
+  all[puzzle.withheld.plate] = find.plate
+  all.swap(0, 1)
+  checked(
+    edit rng,
+    all,
+    Piece { plate: 1 - puzzle.withheld.plate, shard: find.shard },
+    puzzle.finds,
+  )
+}
+
+// Moves one corner of one of these cracks by 0.01 mm.
+fn nudge_a_crack(edit rng: Rng, edit plate: Plate, cracks: [plates.Crack]) {
+  crack = rng.choice(cracks.filter(each => each.path.size > 1)) else panic("a crack has a corner")
+  var path = copy crack.path
+  at = rng.below(path.size - 1)
+  path[at].to.x += 1
+  path[at + 1].from.x += 1
+  expect plate.redraw(crack, path)
 }
