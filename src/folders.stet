@@ -27,19 +27,18 @@ pub fn save(folder: Path, all: [Page], may_replace: Bool) {
   // `save_new` never replaces a file, so a file can only be lost by `remove`.
   claim never uses files except [files.read, io.make_folders, io.lock, io.remove, io.save_new]
   claim if not may_replace { io.remove never called }
-  claim before io.remove(removed, _) {
-    any io.list_names(_) returned names {
-      any name in names { is_page_name(name) and removed == path_in(folder, name) }
-    }
-  }
 
-  // Whatever a file is called, it's only removed if it was read and has a puzzle's footer. It's
-  // never removed under another page's name.
+  // A file is only removed if it has a page's name, was read, and has a puzzle's footer. It's never
+  // removed under another page's name.
   claim before io.remove(removed, _) {
     last io.list_names returned names and any name in names {
-      removed == path_in(folder, name) and any io.read(path, _) returned contents {
-        path == removed and labels.has_footer(contents) and labels.true_name(name, contents) is none
-      }
+      is_page_name(name)
+        and removed == path_in(folder, name)
+        and any io.read(path, _) returned contents {
+          path == removed
+            and labels.has_footer(contents)
+            and labels.true_name(name, contents) is none
+        }
     }
   }
 
@@ -64,22 +63,31 @@ pub fn save(folder: Path, all: [Page], may_replace: Bool) {
 
   io.make_folders(folder)
   _lock = io.lock("{folder}/")
-  names = io.list_names(folder)
-
-  // This comes before any change, so that a folder that's refused is left as it was.
-  for name in names {
-    if not is_page_name(name) { continue }
-    contents = read_page(folder, name)
-    if may_replace { check_heading(name, contents) }
-  }
-
-  for name in names {
-    if not is_page_name(name) { continue }
-    if not may_replace { fail InUse {} }
-    io.remove(path_in(folder, name))
-  }
-
+  names = page_names(folder)
+  if may_replace { remove_pages(folder, names) } else { check_unused(folder, names) }
   for page in all { io.save_new(path_in(folder, page.name), page.svg) }
+}
+
+fn remove_pages(folder: Path, names: [Text]) {
+  claim if succeeds {
+    every name in names {
+      any io.remove(removed, _) returned _ { removed == path_in(folder, name) }
+    }
+  }
+
+  // Every file is checked before any goes, so that a folder that's refused is left as it was.
+  for name in names {
+    contents = read_page(folder, name)
+    check_name(name, labels.true_name(name, contents))
+  }
+
+  for name in names { io.remove(path_in(folder, name)) }
+}
+
+fn check_unused(folder: Path, names: [Text]) {
+  // A file that isn't a page at all is reported first, since replacing wouldn't remove it.
+  for name in names { _ = read_page(folder, name) }
+  if not names.is_empty() { fail InUse {} }
 }
 
 // Saves those of a puzzle's pages that the folder lacks, and returns their names. Those that it has
@@ -132,41 +140,12 @@ pub fn top_up(folder: Path, wanted: Printout, on_other_paper: Printout) -> List<
 
   io.make_folders(folder)
   _lock = io.lock("{folder}/")
-  names = io.list_names(folder)
+  names = page_names(folder)
 
-  // A file that isn't a page at all is reported first.
-  for name in names {
-    if is_page_name(name) { _ = read_page(folder, name) }
-  }
-
-  var other_sheets = List<Text>()
-  for at, name in names {
-    invariant every each in other_sheets { names.has(each) }
-    invariant every each in names[..at] {
-      if is_sheet_name(each) { other_sheets.has(each) or was_from(folder, each, wanted) }
-    }
-
-    if not is_page_name(name) { continue }
-    contents = io.read(path_in(folder, name))
-    check_heading(name, contents)
-    if has_footer_of(contents, wanted) { continue }
-    if not has_footer_of(contents, on_other_paper) { fail OtherPuzzle { name } }
-    if is_sheet_name(name) { other_sheets.push(name) }
-  }
-
-  // Each paper shares out the shards in its own way, and may need more sheets for them. So a mix
-  // would have some shards twice, and lack others.
-  if other_sheets.first() is some(name) {
-    needed =
-      names + wanted.pages.map(page => page.name) + on_other_paper.pages.map(page => page.name)
-    if needed.any(each => is_sheet_name(each) and not other_sheets.has(each)) {
-      fail OtherPaper { name }
-    }
-
-    prove every page in wanted.pages {
-      if is_sheet_name(page.name) { names.has(page.name) }
-    }
-  }
+  // Every file is read before any is judged, so one that isn't a page at all is reported first.
+  found = read_labels(folder, names)
+  check_puzzle(found, wanted, on_other_paper)
+  check_paper(found, wanted, on_other_paper)
 
   // A run that was cut short may have left a page whose name wouldn't yet survive a power cut.
   io.sync(folder)
@@ -176,19 +155,98 @@ pub fn top_up(folder: Path, wanted: Printout, on_other_paper: Printout) -> List<
   lacking.map(page => page.name)
 }
 
-// Whether the file was read, had the footer of these pages, and wasn't under another's name.
+// Whether the file was read, had this printout's footer, and wasn't under another's name.
 spec fn was_from(folder: Path, name: Str, printout: Printout) -> Bool {
   any io.read(path, _) returned contents {
     path == path_in(folder, name)
-      and has_footer_of(contents, printout)
+      and labels.has_only_footer(labels.footers(contents), printout.footer)
       and labels.true_name(name, contents) is none
   }
 }
 
-// Whether a file has these pages' footer, and no other. The rest of it may have been edited.
-fn has_footer_of(contents: [u8], printout: Printout) -> Bool {
-  footers = labels.footers(contents)
-  not footers.is_empty() and footers.all(footer => footer.starts_with(printout.footer))
+// What a page in the folder says that it is. The rest isn't kept, as it may hold a large picture.
+data Found { name: Text, true_name: Text?, footers: List<Text> }
+
+fn read_labels(folder: Path, names: [Text]) -> List<Found> {
+  claim if succeeds {
+    result.size == names.size
+      and every at, name in names { result[at].name == name and was_read(folder, result[at]) }
+  }
+
+  var found = List<Found>()
+  for at, name in names {
+    invariant found.size == at
+      and every i in 0..at { found[i].name == names[i] and was_read(folder, found[i]) }
+
+    contents = read_page(folder, name)
+    found.push(Found {
+      name,
+      true_name: labels.true_name(name, contents),
+      footers: labels.footers(contents),
+    })
+  }
+
+  found
+}
+
+spec fn was_read(folder: Path, page: Found) -> Bool {
+  any io.read(path, _) returned contents {
+    path == path_in(folder, page.name)
+      and page.footers == labels.footers(contents)
+      and page.true_name == labels.true_name(page.name, contents)
+  }
+}
+
+fn Found.is_from(self, printout: Printout) -> Bool {
+  labels.has_only_footer(@footers, printout.footer)
+}
+
+// Every page has to be under its own name, and be this puzzle's, on either paper.
+fn check_puzzle(found: [Found], wanted: Printout, on_other_paper: Printout) {
+  claim if succeeds {
+    every page in found {
+      page.true_name is none and (page.is_from(wanted) or page.is_from(on_other_paper))
+    }
+  }
+
+  for page in found {
+    check_name(page.name, page.true_name)
+    if not page.is_from(wanted) and not page.is_from(on_other_paper) {
+      fail OtherPuzzle { name: page.name }
+    }
+  }
+}
+
+// Each paper shares out the shards in its own way, and may need more sheets for them, so a mix
+// would have some shards twice and lack others. Sheets on the other paper may only stay if they're
+// the only ones there, they're a whole set, and they leave no wanted sheet to be saved beside them.
+fn check_paper(found: [Found], wanted: Printout, on_other_paper: Printout) {
+  claim if succeeds {
+    every page in wanted.pages {
+      if is_sheet_name(page.name) and found.all(each => each.name != page.name) {
+        every sheet in found {
+          if is_sheet_name(sheet.name) { sheet.is_from(wanted) }
+        }
+      }
+    }
+  }
+
+  sheets = found.filter(page => is_sheet_name(page.name))
+  other = sheets.first_where(sheet => not sheet.is_from(wanted)) else return
+  is_mixed = sheets.any(sheet => sheet.is_from(wanted))
+  if is_mixed or lacks_a_sheet(sheets, on_other_paper) or lacks_a_sheet(sheets, wanted) {
+    fail OtherPaper { name: other.name }
+  }
+}
+
+fn lacks_a_sheet(sheets: [Found], printout: Printout) -> Bool {
+  printout.pages.any(
+    page => is_sheet_name(page.name) and sheets.all(sheet => sheet.name != page.name)
+  )
+}
+
+fn page_names(folder: Path) -> List<Text> {
+  io.list_names(folder).filter(name => is_page_name(name))
 }
 
 // Only a plain file is read, since reading a named pipe would wait forever.
@@ -202,8 +260,8 @@ fn read_page(folder: Path, name: Str) -> List<u8> {
   fail NotAPage { name }
 }
 
-fn check_heading(name: Str, contents: [u8]) {
-  if labels.true_name(name, contents) is some(true_name) { fail Misnamed { name, true_name } }
+fn check_name(name: Str, true_name: Text?) {
+  if true_name is some(other) { fail Misnamed { name, true_name: other } }
 }
 
 fn path_in(folder: Path, name: Str) -> Path { "{folder}/{name}" }

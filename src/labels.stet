@@ -130,6 +130,11 @@ pub fn footers(contents: [u8]) -> List<Text> {
 
 pub fn has_footer(contents: [u8]) -> Bool { not footers(contents).is_empty() }
 
+// Whether a file's footers are this one, and no other. Words may have been added after it.
+pub fn has_only_footer(found: [Text], expected: Str) -> Bool {
+  not found.is_empty() and found.all(each => each.starts_with(expected))
+}
+
 // Whether the words after a signature have the options of any puzzle, from any version so far.
 fn gives_options(rest: Str) -> Bool {
   var words = scan.new(rest)
