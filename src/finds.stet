@@ -2,6 +2,7 @@
 // chosen to be the right one, and each could be, so nothing about them can tell which it is.
 // Lengths are in millimeters.
 import random { Rng }
+import ./gaps
 import ./geometry { Edge }
 import ./matching
 import ./packing { Placement, Room }
@@ -39,7 +40,7 @@ pub fn make(edit rng: Rng, all: [Plate], incomplete: Size, count: FindCount) -> 
   var shards = List.filled_by(all[incomplete].shards.size, shard => shard)
   rng.shuffle(edit shards)
   for shard in shards {
-    if not may_be_missing(all[incomplete], shard) { continue }
+    if not gaps.is_small_and_at_rim(all[incomplete], shard) { continue }
     versions = versions_of(edit rng, all, incomplete, shard, count) else continue
     placements = packing.pack(edit rng, versions.map(plate => copy plate.shards[shard]), room)
     if placements.any(placement => placement.sheet != 0) { continue }
@@ -73,7 +74,7 @@ fn versions_of(
   for _ in 0..count * tries_per_find {
     var version = copy all[incomplete]
     if not matching.redraw_around(edit rng, edit version, shard, drawn) { return none }
-    if may_be_missing(version, shard)
+    if gaps.is_small_and_at_rim(version, shard)
         and versions.all(other => plainly_differ(version.shards[shard], other.shards[shard])) {
       drawn.push(version)
       versions.push(version)
@@ -84,13 +85,6 @@ fn versions_of(
   none
 }
 
-// A shard at the rim has some of the outer band, whose pattern is different on every plate.
-fn may_be_missing(plate: Plate, shard: Size) -> Bool {
-  outline = plate.shards[shard]
-  outline.any(edge => plate.rim.has(edge))
-    and 4.0 * geometry.area(outline) <= geometry.area(plate.rim)
-}
-
 fn plainly_differ(a: [Edge], b: [Edge]) -> Bool { strays_from(a, b) and strays_from(b, a) }
 
 // Only corners are measured, which errs toward false.
@@ -98,13 +92,17 @@ fn strays_from(outline: [Edge], other: [Edge]) -> Bool {
   outline.any(edge => geometry.distance_to(other, edge.from.mm()) >= min_difference)
 }
 
-// The last check, of all that's asked of finds apart from that their cracks don't match.
-pub fn are_fair(all: [Find]) -> Bool {
-  for i, find in all {
-    if scissors.is_sliver(find.outline()) or not may_be_missing(find.plate, find.shard) {
-      return false
-    }
+// Whether each find can be cut out, and is a shard that may be missing when there are finds.
+pub fn are_cuttable_rim_shards(all: [Find]) -> Bool {
+  all.all(
+    find => not scissors.is_sliver(find.outline())
+      and gaps.is_small_and_at_rim(find.plate, find.shard)
+  )
+}
 
+// Whether the finds all sit in the gap alike, and yet any two plainly differ.
+pub fn differ_only_in_cracks(all: [Find]) -> Bool {
+  for i, find in all {
     for other in all[..i] {
       if find.frame() != other.frame() or not plainly_differ(find.outline(), other.outline()) {
         return false

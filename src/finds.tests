@@ -16,15 +16,15 @@ fn bent_at(bend: Int) -> Find { corner_find(fine_path([(4000, 0), (bend, bend), 
 
 test "a find covers at most a quarter of its plate" {
   bend = each(2000, 4000, 4001)
-  expect are_fair([bent_at(bend)]) == (bend <= 4000)
+  expect are_cuttable_rim_shards([bent_at(bend)]) == (bend <= 4000)
 }
 
 test "a shard that only touches the rim at a corner can't be missing" {
   var plate = bent_at(2000).plate
   expect plate.split(0, path([(40, 0), (45, 25), (20, 20)]))
-  expect may_be_missing(plate, 1)
+  expect gaps.is_small_and_at_rim(plate, 1)
   triangle = plate.shards.find_where(shard => shard.size == 3) else panic("it was just cut")
-  expect not may_be_missing(plate, triangle)
+  expect not gaps.is_small_and_at_rim(plate, triangle)
 }
 
 test "two outlines plainly differ once each strays 4 mm from the other" {
@@ -36,12 +36,15 @@ test "two outlines plainly differ once each strays 4 mm from the other" {
 }
 
 test "the last check refuses a sliver, two finds that are alike, and one that's out of place" {
-  expect are_fair([bent_at(2000), bent_at(3000), bent_at(4000)])
-  expect not are_fair([bent_at(2000), bent_at(3000), bent_at(2200)])
-  expect not are_fair([corner_find(path([(40, 0), (0, 4)]))])
+  good = [bent_at(2000), bent_at(3000), bent_at(4000)]
+  expect are_cuttable_rim_shards(good) and differ_only_in_cracks(good)
+  expect not differ_only_in_cracks([bent_at(2000), bent_at(3000), bent_at(2200)])
+  expect not are_cuttable_rim_shards([corner_find(path([(40, 0), (0, 4)]))])
 
   with_another_junction = corner_find(path([(30, 0), (30, 30), (0, 40)]))
-  expect are_fair([with_another_junction]) and not are_fair([bent_at(2000), with_another_junction])
+  expect are_cuttable_rim_shards([with_another_junction])
+  expect differ_only_in_cracks([with_another_junction])
+  expect not differ_only_in_cracks([bent_at(2000), with_another_junction])
 }
 
 test "finds are fair, are on one page, and have cracks of their own" {
@@ -49,7 +52,7 @@ test "finds are fair, are on one page, and have cracks of their own" {
   count = each(2, 3, 4)
   all = puzzles.make(edit rng, 2, 9).plates
   made = make(edit rng, all, 1, count) else panic("one of nine shards has room")
-  expect made.size == count and are_fair(made)
+  expect made.size == count and are_cuttable_rim_shards(made) and differ_only_in_cracks(made)
   expect made.all(find => find.placement.sheet == 0)
   expect not matching.has_look_alikes(
     all,

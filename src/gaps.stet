@@ -1,4 +1,5 @@
-// What the missing shard has to leave of its plate, for children to rebuild it and name it.
+// Which shard may go missing. In every puzzle it has to leave its plate solvable, and with finds it
+// also has to be small and at the rim.
 import math { pi }
 import ./geometry { Edge }
 import ./plates { Plate }
@@ -6,7 +7,16 @@ import ./plates { Plate }
 // In millimeters. A plate's middle has the picture that it's named for.
 const middle_radius = 35.0
 
-pub fn can_spare(plate: Plate, missing: Size) -> Bool {
+// Finds are only made for such a shard, since it has some of the outer band, whose pattern is
+// different on every plate. It covers at most a quarter of the plate.
+pub fn is_small_and_at_rim(plate: Plate, shard: Size) -> Bool {
+  outline = plate.shards[shard]
+  outline.any(edge => plate.rim.has(edge))
+    and 4.0 * geometry.area(outline) <= geometry.area(plate.rim)
+}
+
+// Whether children can still rebuild the plate without this shard, and name it.
+pub fn leaves_plate_solvable(plate: Plate, missing: Size) -> Bool {
   leaves_one_piece(plate.shards, missing) and leaves_half_the_middle(plate.shards[missing])
 }
 

@@ -29,14 +29,14 @@ pub type Puzzle {
 }
   claim is_shard_of(@plates, @withheld)
   claim all_but_one(@plates, @printed, @withheld)
-  claim is_fair(@plates, false_finds(@finds, @plates[@withheld.plate].shards[@withheld.shard]))
-  claim @finds.is_empty()
-    or has_one_answer(@finds, @plates[@withheld.plate].shards[@withheld.shard])
-  claim finds.are_fair(@finds)
+  claim has_no_slivers(@plates)
+  claim cracks_all_differ(@plates, false_finds(@finds, outline_of(@plates, @withheld)))
+  claim @finds.is_empty() or has_one_answer(@finds, outline_of(@plates, @withheld))
+  claim finds.are_cuttable_rim_shards(@finds) and finds.differ_only_in_cracks(@finds)
   // The incomplete plate can be rebuilt and named, and could be whichever find was the right one.
   claim gaps.hang_together(@plates[@withheld.plate].shards, @withheld.shard)
   claim every find in @finds { gaps.hang_together(find.plate.shards, find.shard) }
-  claim gaps.leaves_half_the_middle(@plates[@withheld.plate].shards[@withheld.shard])
+  claim gaps.leaves_half_the_middle(outline_of(@plates, @withheld))
   claim every find in @finds { gaps.leaves_half_the_middle(find.outline()) }
 
 // No way was found to break a plate without a sliver or two matching cracks, to make finds, or to
@@ -47,6 +47,8 @@ spec fn is_shard_of(all: [Plate], piece: Piece) -> Bool {
   piece.plate < all.size and piece.shard < all[piece.plate].shards.size
 }
 
+spec fn outline_of(all: [Plate], piece: Piece) -> [Edge] { all[piece.plate].shards[piece.shard] }
+
 // Every shard but the withheld one is printed once, and nothing else is.
 spec fn all_but_one(all: [Plate], printed: [Piece], withheld: Piece) -> Bool {
   every piece: Piece {
@@ -55,10 +57,14 @@ spec fn all_but_one(all: [Plate], printed: [Piece], withheld: Piece) -> Bool {
   }
 }
 
-fn is_fair(all: [Plate], wrong: [Find] = []) -> Bool {
-  false_cracks = wrong.flat_map(find => matching.profiles_around(find.plate, find.shard))
+fn has_no_slivers(all: [Plate]) -> Bool {
   all.all(plate => plate.shards.all(shard => not scissors.is_sliver(shard)))
-    and not matching.has_look_alikes(all, false_cracks)
+}
+
+// Whether no two cracks match, among those of the plates and of the false finds.
+fn cracks_all_differ(all: [Plate], wrong: [Find]) -> Bool {
+  false_cracks = wrong.flat_map(find => matching.profiles_around(find.plate, find.shard))
+  not matching.has_look_alikes(all, false_cracks)
 }
 
 fn false_finds(offered: [Find], gap: [Edge]) -> List<Find> {
@@ -87,55 +93,80 @@ pub fn make(
   claim if succeeds { result.finds.size == (find_count else 0) }
 
   incomplete = rng.below(plate_count)
-  var withheld = Piece { plate: incomplete, shard: rng.below(printed_each + 1) }
+
+  // With finds this goes unused, as they choose the shard. It still has to be drawn, and drawn
+  // here, or every later draw would change, and with them the puzzle that each seed makes.
+  drawn_shard = rng.below(printed_each + 1)
 
   // If there's no room for finds, or the gap would spoil its plate, every plate is broken afresh.
   // Later plates have bolder cracks, so the incomplete one would stand out if it alone were done
   // again. The gap is judged last, since steering an earlier choice would change what other seeds
   // make, and their folders could no longer be topped up.
   for _ in 0..tries_per_puzzle {
-    var all = List<Plate>(), offered = List<Find>()
+    var all = List<Plate>()
     for at in 0..plate_count {
       plate = next_plate(edit rng, printed_each + if at == incomplete { 1 } else { 0 }, all)
       all.push(plate)
     }
 
-    if find_count is some(count) {
-      offered = finds.make(edit rng, all, incomplete, count) else continue
-      if not offered.all(find => gaps.can_spare(find.plate, find.shard)) { continue }
-
-      // Nothing may be redrawn or tried again after this draw, or some finds would be likelier.
-      right = offered[rng.below(count)]
-      all[incomplete] = right.plate
-      withheld.shard = right.shard
-    } else if not gaps.can_spare(all[incomplete], withheld.shard) {
-      continue
+    made = match find_count {
+      none => withhold_shard(edit rng, all, Piece { plate: incomplete, shard: drawn_shard })
+      some(count) => withhold_find(edit rng, all, incomplete, count)
     }
 
-    return checked(edit rng, all, withheld, offered)
+    if made is some(puzzle) { return puzzle }
   }
 
   fail NoRoom {}
 }
 
-fn checked(
+// A puzzle with no finds, or none if this shard's gap would spoil its plate.
+fn withhold_shard(edit rng: Rng, take all: List<Plate>, withheld: Piece) -> Puzzle? {
+  if not gaps.leaves_plate_solvable(all[withheld.plate], withheld.shard) { return none }
+  check_and_mix(edit rng, all, withheld, [])
+}
+
+// A puzzle whose missing shard is one of `count` finds, or none if there's no room for them, or the
+// gap of any would spoil the plate.
+fn withhold_find(
+  edit rng: Rng,
+  take all: List<Plate>,
+  incomplete: Size,
+  count: FindCount,
+) -> Puzzle? {
+  offered = try finds.make(edit rng, all, incomplete, count)
+  if not offered.all(find => gaps.leaves_plate_solvable(find.plate, find.shard)) { return none }
+
+  // Nothing may be redrawn or tried again after this draw, or some finds would be likelier.
+  right = offered[rng.below(count)]
+  all[incomplete] = right.plate
+  check_and_mix(edit rng, all, Piece { plate: incomplete, shard: right.shard }, offered)
+}
+
+// Measures the slivers, cracks and finds once more, and panics if the search let a bad one through.
+// The gap is for the caller to judge.
+fn check_and_mix(
   edit rng: Rng,
   take all: List<Plate>,
   withheld: Piece,
   take offered: List<Find>,
 ) -> Puzzle {
-  proved require withheld.plate < all.size and gaps.can_spare(all[withheld.plate], withheld.shard)
-  proved require every find in offered { gaps.can_spare(find.plate, find.shard) }
+  proved require withheld.plate < all.size
+    and gaps.leaves_plate_solvable(all[withheld.plate], withheld.shard)
+  proved require every find in offered { gaps.leaves_plate_solvable(find.plate, find.shard) }
   claim result.plates == old all
     and result.withheld == withheld
     and result.finds.size == (old offered).size
 
   gap = all[withheld.plate].shards[withheld.shard]
-  if not is_fair(all, false_finds(offered, gap)) {
+  if not has_no_slivers(all) or not cracks_all_differ(all, false_finds(offered, gap)) {
     panic("a sliver or a pair of matching cracks got through")
   }
 
-  if not finds.are_fair(offered) { panic("an unfair find got through") }
+  if not finds.are_cuttable_rim_shards(offered) or not finds.differ_only_in_cracks(offered) {
+    panic("an unfair find got through")
+  }
+
   if not offered.is_empty() and not has_one_answer(offered, gap) {
     panic("there isn't just one find that fits")
   }

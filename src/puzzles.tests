@@ -62,8 +62,8 @@ test "the last check refuses a sliver, and a plate that's broken like another" {
   var rng = random.new(1)
   plate = next_plate(edit rng, 4, [])
   strip = Plate.unbroken(shapes.box(80, 5)) else panic("a box is one piece")
-  expect is_fair([plate])
-  expect not is_fair([plate, strip]) and not is_fair([plate, plate])
+  expect has_no_slivers([plate]) and not has_no_slivers([plate, strip])
+  expect cracks_all_differ([plate], []) and not cracks_all_differ([plate, plate], [])
 }
 
 test "the last check refuses a false find with a real crack, and finds with no answer or two" {
@@ -71,8 +71,9 @@ test "the last check refuses a false find with a real crack, and finds with no a
   puzzle = make(edit rng, 2, 4, 3)
   gap = puzzle.outline(puzzle.withheld)
   wrong = false_finds(puzzle.finds, gap)
-  expect wrong.size == 2 and is_fair(puzzle.plates, wrong) and has_one_answer(puzzle.finds, gap)
-  expect not is_fair(puzzle.plates, puzzle.finds)
+  expect wrong.size == 2 and has_no_slivers(puzzle.plates) and has_one_answer(puzzle.finds, gap)
+  expect cracks_all_differ(puzzle.plates, wrong)
+  expect not cracks_all_differ(puzzle.plates, puzzle.finds)
   expect not has_one_answer(wrong, gap) and not has_one_answer(puzzle.finds + puzzle.finds, gap)
 }
 
@@ -185,7 +186,7 @@ pub fn with_other_answer(edit rng: Rng, puzzle: Puzzle, find: Find) -> Puzzle {
   var all = copy puzzle.plates
   all[puzzle.withheld.plate] = find.plate
   all.swap(0, 1)
-  checked(
+  check_and_mix(
     edit rng,
     all,
     Piece { plate: 1 - puzzle.withheld.plate, shard: find.shard },
