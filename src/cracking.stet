@@ -92,7 +92,7 @@ fn branch(edit rng: Rng, outline: [Edge], impact: Point) -> List<Edge>? {
 fn angle_inside(outline: [Edge], corner: Size) -> F64 {
   before = outline[(corner + outline.size - 1) % outline.size].span()
   after = outline[corner].span()
-  pi - before.cross(after).atan2(before.dot(after))
+  pi - geometry.angle_between(before, after)
 }
 
 // A path between two points that wanders and zigzags, but never turns back. As `boldness`

@@ -38,6 +38,23 @@ pub fn Point.mm(self) -> Vector { vec2(F64(@x) / steps_per_mm, F64(@y) / steps_p
 // The unit vector at an angle in radians, clockwise on the page from the x axis.
 pub fn direction(angle: F64) -> Vector { vec2(angle.cos(), angle.sin()) }
 
+// How far `a` has to turn to point along `b`, in radians. It's positive if that's clockwise.
+pub fn angle_between(a: Vector, b: Vector) -> F64 { a.cross(b).atan2(a.dot(b)) }
+
+// The top left and bottom right of the upright box around the items' places.
+pub fn box_around<T>(items: [T], place_of: fn(T) -> Vector) -> (Vector, Vector) {
+  require items.size > 0
+
+  var low = place_of(items[0]), high = low
+  for item in items {
+    place = place_of(item)
+    low = low.min(place)
+    high = high.max(place)
+  }
+
+  (low, high)
+}
+
 pub fn Edge.flipped(self) -> Edge { Edge { from: @to, to: @from } }
 pub fn Edge.span(self) -> Vector { @to.mm() - @from.mm() }
 pub fn Edge.length(self) -> F64 { @span().length() }
@@ -122,8 +139,6 @@ pub fn area_within(outline: [Edge], radius: F64) -> F64 {
     (enters.cross(leaves) + radius.powi(2) * swept_outside) / 2.0
   })
 }
-
-fn angle_between(a: Vector, b: Vector) -> F64 { a.cross(b).atan2(a.dot(b)) }
 
 // Positive if the point is to the right of someone walking along the edge, and 0 if it's in line.
 fn side(edge: Edge, point: Point) -> Int {

@@ -8,6 +8,16 @@ test "lengths and areas are in millimeters" {
   expect distance_to(box(30, 20), vec2(33.0, 24.0)) == 5.0
 }
 
+test "an angle is positive if it turns clockwise on the page" {
+  expect angle_between(vec2(2.0, 0.0), vec2(0.0, 3.0)) == pi / 2.0
+  expect angle_between(vec2(0.0, 3.0), vec2(2.0, 0.0)) == -pi / 2.0
+}
+
+test "a box just holds every corner" {
+  (low, high) = box_around(polygon([(5, -2), (30, 4), (-7, 20)]), edge => edge.from.mm())
+  expect low == vec2(-7.0, -2.0) and high == vec2(30.0, 20.0)
+}
+
 test "the area within a circle counts just what's in both" {
   (outline, expected) = each(
     (box(3, 4), 12.0),

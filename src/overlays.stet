@@ -88,13 +88,7 @@ fn first_poses(moved: Shape, fixed: Shape, limit: F64) -> List<Poses> {
 
 // The top left and bottom right of the upright box around the turned shape.
 fn Shape.box(self, turn: Vector) -> (Vector, Vector) {
-  var low = @corners[0].rotate(turn), high = low
-  for corner in @corners {
-    low = low.min(corner.rotate(turn))
-    high = high.max(corner.rotate(turn))
-  }
-
-  (low, high)
+  geometry.box_around(@corners, corner => corner.rotate(turn))
 }
 
 // The widest gap in the middle pose. It's none if a corner is so far off that no pose in the range
@@ -121,6 +115,8 @@ fn widest_gap(moved: Shape, fixed: Shape, poses: Poses, limit: F64) -> F64? {
 
 fn reversed(turn: Vector) -> Vector { vec2(turn.x, -turn.y) }
 
+// This can't be geometry.distance_to, which takes edges on the grid. A shape's corners have been
+// turned off it, and rounding them would change which cracks match, and so what seeds make.
 fn Shape.distance_to(self, place: Vector) -> F64 {
   var least = F64.infinity()
   for i in 1..@corners.size {

@@ -23,9 +23,7 @@ fn has_sharp_point(outline: [Edge]) -> Bool {
   for i, edge in outline {
     back = -edge.span()
     ahead = outline[(i + 1) % outline.size].span()
-    if back.cross(ahead).abs().atan2(back.dot(ahead)).to_degrees() < min_point_degrees {
-      return true
-    }
+    if geometry.angle_between(back, ahead).abs().to_degrees() < min_point_degrees { return true }
   }
 
   false
@@ -89,11 +87,7 @@ fn place_at(outline: [Edge], starts: [F64], walked: F64) -> Vector {
 pub fn roomiest_spot(outline: [Edge]) -> Circle {
   require outline.size > 0
 
-  var low = outline[0].from.mm(), high = low
-  for edge in outline {
-    low = low.min(edge.from.mm())
-    high = high.max(edge.from.mm())
-  }
+  (low, high) = geometry.box_around(outline, edge => edge.from.mm())
 
   // Each round tries a grid around the best spot so far, and the next one's is finer.
   var best = Circle { center: low.mix(high, 0.5), radius: 0.0 }, step = (high - low) / 7.0
