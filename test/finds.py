@@ -8,8 +8,9 @@ import sys
 import xml.etree.ElementTree as xml
 
 sys.dont_write_bytecode = True
-import restore
-from restore import check_scissors, check_sheet, corners, cracks, distance, edges, label, strokes
+import measuring
+import program
+from measuring import check_scissors, check_sheet, corners, cracks, distance, edges, label, strokes
 
 
 def area(outline):
@@ -35,54 +36,65 @@ def read_finds(folder, paintings):
     return finds
 
 
-def check_finds(folder, finds, gap, neighbors):
-    """Returns the false cracks. `neighbors` are the printed shards of the incomplete plate."""
+def check_answer(folder, finds, gap):
+    """One find has the gap's outline, and just the key gives its letter."""
     [right] = [letter for letter, outline in finds.items() if outline == gap]
     for name in glob.glob(f"{folder}/*.svg"):
         with open(name) as page:
             told = re.findall(r"is missing shard \d+, which is find (\w+)", page.read())
         assert told == ([right] if "/key-" in name else []), f"{name} names {told}"
-    assert area(gap) <= math.pi * 85 ** 2 / 4, "the missing shard is over a quarter of its plate"
 
-    real = [crack for neighbor in neighbors for crack in cracks([gap, neighbor])]
-    rim = set(edges(gap)) - {stroke for crack in real for stroke in strokes(crack)}
+
+def courses_of(outline, real):
+    """Returns the way that a find's outline takes between the ends of each of the gap's cracks."""
+    onward, courses = dict(edges(outline)), []
+    for crack in real:
+        path = [crack[0]]
+        while path[-1] != crack[-1]:
+            path.append(onward[path[-1]])
+        courses.append(tuple(path))
+    return courses
+
+
+def rim_of(outline, its_cracks):
+    return set(edges(outline)) - {stroke for crack in its_cracks for stroke in strokes(crack)}
+
+
+def check_shapes(finds, gap, real):
+    """`real` is the cracks around the gap."""
+    assert area(gap) <= math.pi * 85 ** 2 / 4, "the missing shard is over a quarter of its plate"
+    rim = rim_of(gap, real)
     assert rim, "the missing shard doesn't reach the rim"
 
-    false = []
     for outline in set(finds.values()) - {gap}:
         check_scissors(outline)
-        restore.check_middle(outline)
+        measuring.check_middle(outline)
         assert area(outline) > 0 and all(abs(p) < 85.01 for p in outline), "a find leaves the plate"
-        onward, courses = dict(edges(outline)), []
-        for crack in real:
-            path = [crack[0]]
-            while path[-1] != crack[-1]:
-                path.append(onward[path[-1]])
-            courses.append(tuple(path))
-        rest = set(edges(outline)) - {stroke for course in courses for stroke in strokes(course)}
-        assert rest == rim, "a find has another rim"
-        false += courses
+        assert rim_of(outline, courses_of(outline, real)) == rim, "a find has another rim"
 
     for a, b in itertools.permutations(finds.values(), 2):
         assert max(distance(p, edges(b)) for p in a) >= 4, "two finds are too alike"
-    return false
 
 
 def check(seed, plate_count, printed_each, count, *more):
-    def false_cracks(folder, shards, paintings, withheld):
-        finds = read_finds(folder, paintings)
-        assert len(set(finds.values())) == count
-        incomplete, gap = shards[withheld]
-        on_plate = [outline for plate, outline in shards.values() if plate == incomplete]
-        return check_finds(folder, finds, gap, [outline for outline in on_plate if outline != gap])
+    run = program.make(seed, plate_count, printed_each, "--finds", str(count), *more)
+    puzzle = measuring.read_puzzle(run)
+    measuring.check_plates(puzzle, plate_count, printed_each)
 
-    options = ["--finds", str(count), *more]
-    restore.check(seed, plate_count, printed_each, *options, false_cracks=false_cracks)
+    finds = read_finds(puzzle.folder, puzzle.paintings)
+    assert len(set(finds.values())) == count
+    incomplete, gap = puzzle.shards[puzzle.withheld]
+    check_answer(puzzle.folder, finds, gap)
+    neighbors = measuring.printed_on(puzzle, incomplete)
+    real = [crack for neighbor in neighbors for crack in cracks([gap, neighbor])]
+    check_shapes(finds, gap, real)
+
+    false = [course for find in set(finds.values()) - {gap} for course in courses_of(find, real)]
+    measuring.check_none_match(measuring.real_cracks(puzzle) + false)
 
 
-if __name__ == "__main__":
-    check(96, 2, 3, 4, "--paper", "letter")  # Its finds are nearly a quarter of a plate each.
-    check(191, 2, 3, 4)  # One of its false finds once covered most of the middle.
-    check(7, 8, 3, 2, "--one-glaze")
-    check(8, 3, 9, 3)
-    check(9, 8, 16, 4, "--paper", "letter")  # This is the largest puzzle.
+check(96, 2, 3, 4, "--paper", "letter")  # Its finds are nearly a quarter of a plate each.
+check(191, 2, 3, 4)  # One of its false finds once covered most of the middle.
+check(7, 8, 3, 2, "--one-glaze")
+check(8, 3, 9, 3)
+check(9, 8, 16, 4, "--paper", "letter")  # This is the largest puzzle.

@@ -16,7 +16,7 @@ import xml.etree.ElementTree as xml
 
 sys.dont_write_bytecode = True
 import browser
-from restore import corners, distance, edges, is_inside, label, moved, number
+from measuring import corners, distance, edges, is_inside, label, moved, number
 
 PAPERS = {"a4": (210, 297), "letter": (215.9, 279.4)}
 WHITE = (255, 255, 255)

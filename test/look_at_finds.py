@@ -9,7 +9,7 @@ sys.dont_write_bytecode = True
 import browser
 import look
 from look import PAPERS, WHITE, grid
-from restore import corners, moved
+from measuring import corners, moved
 
 
 def check_decorations_differ(finds_pages):
