@@ -67,3 +67,10 @@ def draw(names, width, height):
         prints.append(Print(width, height, colors))
     assert len(prints) == len(names), "Chromium couldn't draw the pages"
     return prints
+
+
+def skip_without_chromium():
+    if not CHROMIUM:
+        with open(os.environ["SKIP_FILE"], "w") as reason:
+            reason.write("Chromium isn't installed")
+        sys.exit()

@@ -7,8 +7,9 @@ import xml.etree.ElementTree as xml
 
 sys.dont_write_bytecode = True
 import browser
-import look
-from look import PAPERS, WHITE, grid
+import looking
+import program
+from looking import PAPERS, WHITE, grid
 from measuring import corners, moved
 
 
@@ -16,9 +17,9 @@ def check_decorations_differ(finds_pages):
     """Even in one glaze, no find looks like the one with its letter on another plate's page."""
     room = finds_pages[0][0].find("{*}g")
     for group, _ in room:
-        places = [moved(room, moved(group, p)) for p in look.well_inside(corners(group[-1]))]
+        places = [moved(room, moved(group, p)) for p in looking.well_inside(corners(group[-1]))]
         for (_, a), (_, b) in itertools.combinations(finds_pages, 2):
-            differing = sum(not look.is_same(a.at(p), b.at(p)) for p in places)
+            differing = sum(not looking.is_same(a.at(p), b.at(p)) for p in places)
             assert differing > len(places) / 4, "two plates' finds look alike"
 
 
@@ -26,7 +27,8 @@ def check_blank(page, seen):
     """The mat has a line to write the letter on."""
     [prompt] = [text for text in page.findall(".//{*}text") if text.text.endswith("the letter")]
     start = complex(96, float(prompt.get("y")) + 1)
-    assert all(look.is_on_line(seen, start + x, lambda color: max(color) < 170) for x in range(18))
+    for x in range(18):
+        assert looking.is_on_line(seen, start + x, lambda color: max(color) < 170)
     assert all(seen.at(p) == WHITE for p in grid(start - 6j, start + 18 - 1j, 0.5))
 
 
@@ -46,11 +48,10 @@ def check_longest_words(folder):
         assert all(seen.at(place) == WHITE for place in margin), f"{name} runs into the margin"
 
 
-if __name__ == "__main__":
-    look.skip_without_chromium()
-    pages = look.check(3, 3, 6, "letter", "--one-glaze", "--finds", "4")
-    check_decorations_differ([pages[f"finds-{plate}.svg"] for plate in (1, 2, 3)])
-    check_blank(*pages["mat.svg"])
-    check_longest_words(look.make(999999, 2, 16, "a4", "--one-glaze", "--finds", "4"))
-    for paper in PAPERS:
-        look.check_longest_footer(paper, "--finds", "4")
+browser.skip_without_chromium()
+pages = looking.check_puzzle(3, 3, 6, "letter", "--one-glaze", "--finds", "4")
+check_decorations_differ([pages[f"finds-{plate}.svg"] for plate in (1, 2, 3)])
+check_blank(*pages["mat.svg"])
+check_longest_words(program.make(999999, 2, 16, "--one-glaze", "--finds", "4").folder)
+for paper in PAPERS:
+    looking.check_longest_footer(paper, "--finds", "4")
