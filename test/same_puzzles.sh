@@ -1,8 +1,9 @@
 #!/bin/sh
-# Checks that seeds still make the pages that they used to, so that their folders can be topped up.
-# The sums are from before there were rules 14 and 15, for puzzles that already kept both.
+# Checks that these options make the same pages, byte for byte. A folder can only be topped up while
+# its seed makes the puzzle that's in it, so if a sum differs, mend the program and not the sum.
 set -eu
 
+# Takes the sum of all the pages, the options, and then the seeds.
 check() {
   sum=$1 options=$2
   shift 2

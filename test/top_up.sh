@@ -3,6 +3,22 @@
 set -eu
 
 options="--seed 1 --plates 8 --shards 16 --finds 4"
+
+# Expects a run on out/ to exit with 1 and say these words. Any other arguments are more options.
+refused() {
+  words=$1 status=0
+  shift
+  "$PROGRAM" out $options "$@" 2> refusal || status=$?
+  [ "$status" = 1 ]
+  grep -q -e "$words" refusal
+}
+
+# Expects a top-up to list just these pages.
+tops_up() {
+  "$PROGRAM" out $options --top-up > printed
+  printf '%s\n' "Made with $options --paper a4" "$@" | diff - printed
+}
+
 "$PROGRAM" whole $options > /dev/null
 mkdir out
 "$PROGRAM" out $options --top-up > /dev/null
@@ -13,13 +29,9 @@ sed 's/Be a pottery restorer/Restaure les assiettes/' whole/mat.svg > out/mat.sv
 cp out/mat.svg whole/mat.svg
 
 # Letter sheets don't go with these.
-status=0
-"$PROGRAM" out $options --paper letter --top-up 2> refusal || status=$?
-[ "$status" = 1 ]
-grep -q -e "--paper a4" refusal
+refused "--paper a4" --paper letter --top-up
 
-"$PROGRAM" out $options --top-up > printed
-printf '%s\n' "Made with $options --paper a4" sheet-2.svg finds-8.svg key-1.svg | diff - printed
+tops_up sheet-2.svg finds-8.svg key-1.svg
 diff -r whole out
 grep -q Restaure out/mat.svg
 
@@ -29,19 +41,12 @@ for page in out/*.svg; do
 done
 mv out/key-1.svg out/key-2027.svg
 for way in --top-up --replace; do
-  status=0
-  "$PROGRAM" out $options $way 2> refusal || status=$?
-  [ "$status" = 1 ]
-  grep -q "key-2027.svg in out has the heading of key-1.svg" refusal
+  refused "key-2027.svg in out has the heading of key-1.svg" $way
 done
 rm out/key-2027.svg
-"$PROGRAM" out $options --top-up > printed
-printf '%s\n' "Made with $options --paper a4" key-1.svg | diff - printed
+tops_up key-1.svg
 
 # Reading a named pipe would wait forever.
 rm out/key-2.svg
 mkfifo out/key-2.svg
-status=0
-"$PROGRAM" out $options --top-up 2> refusal || status=$?
-[ "$status" = 1 ]
-grep -q "key-2.svg in out isn't from a puzzle" refusal
+refused "key-2.svg in out isn't from a puzzle" --top-up
