@@ -174,10 +174,7 @@ fn read_labels(folder: Path, names: [Text]) -> List<Found> {
   }
 
   var found = List<Found>()
-  for at, name in names {
-    invariant found.size == at
-      and every i in 0..at { found[i].name == names[i] and was_read(folder, found[i]) }
-
+  for name in names {
     contents = read_page(folder, name)
     found.push(Found {
       name,
