@@ -77,7 +77,7 @@ fn remove_pages(folder: Path, names: [Text]) {
 
   // Every file is checked before any goes, so that a folder that's refused is left as it was.
   for name in names {
-    contents = read_page(folder, name)
+    (contents, _) = read_page(folder, name)
     check_name(name, labels.true_name(name, contents))
   }
 
@@ -175,12 +175,8 @@ fn read_labels(folder: Path, names: [Text]) -> List<Found> {
 
   var found = List<Found>()
   for name in names {
-    contents = read_page(folder, name)
-    found.push(Found {
-      name,
-      true_name: labels.true_name(name, contents),
-      footers: labels.footers(contents),
-    })
+    (contents, footers) = read_page(folder, name)
+    found.push(Found { name, true_name: labels.true_name(name, contents), footers })
   }
 
   found
@@ -246,12 +242,14 @@ fn page_names(folder: Path) -> List<Text> {
   io.list_names(folder).filter(name => is_page_name(name))
 }
 
-// Only a plain file is read, since reading a named pipe would wait forever.
-fn read_page(folder: Path, name: Str) -> List<u8> {
+// Returns a page's contents and its footers. Only a plain file is read, since reading a named pipe
+// would wait forever.
+fn read_page(folder: Path, name: Str) -> (List<u8>, List<Text>) {
   path = path_in(folder, name)
   if io.stat(path) is some(found) and found.kind is :file {
     contents = io.read(path)
-    if labels.has_footer(contents) { return contents }
+    footers = labels.footers(contents)
+    if not footers.is_empty() { return (contents, footers) }
   }
 
   fail NotAPage { name }
